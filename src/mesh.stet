@@ -1,0 +1,50 @@
+// Checks the caller's buffers, and unpacks the geometry in them.
+//
+// A *corner* is a position in the list of indices, so triangle t has corners 3t, 3t + 1 and 3t + 2.
+
+import vectors { Vec2, Vec3 }
+import ./layout { Layout, load_vec2, load_vec3 }
+import ./problem { Problem }
+
+pub type Mesh {
+  pub readonly indices: [u32],
+  pub readonly positions: List<Vec3<F32>>,
+  // This is empty if the layout has no texture.
+  pub readonly uvs: List<Vec2<F32>>,
+}
+
+pub fn Mesh.read(vertices: [u8], vertex_count: Int, layout: Layout, indices: [u32]) -> Mesh
+    fails Problem {
+  from indices
+
+  if not layout.is_valid() { fail :bad_layout }
+  if not 0 <= vertex_count <= layout.capacity(vertices) { fail :bad_vertex_count }
+  if indices.size % 3 != 0 { fail :partial_triangle }
+  if not can_number(vertex_count, indices.size) { fail :too_large }
+  if indices.find_where(index => index >= vertex_count) is some(at) { fail :bad_index(at) }
+
+  positions = List.filled_by(
+    vertex_count,
+    vertex => load_vec3(vertices.chunk(vertex, layout.stride), layout.position),
+  )
+  uvs = match layout.texture {
+    some(texture) => List.filled_by(
+      vertex_count,
+      vertex => load_vec2(vertices.chunk(vertex, layout.stride), texture.uv),
+    )
+    none => []
+  }
+
+  for vertex in indices {
+    is_finite = positions[vertex].is_finite() and (uvs.is_empty() or uvs[vertex].is_finite())
+    if not is_finite { fail :not_finite(vertex) }
+  }
+
+  Mesh { indices, positions, uvs }
+}
+
+// Whether 32-bit indices would be enough even if every corner needed a copy. The largest index is
+// never used, since graphics APIs reserve it for restarting a strip.
+fn can_number(vertex_count: Size, corner_count: Size) -> Bool {
+  vertex_count + corner_count <= u32.max_value()
+}

@@ -1,0 +1,27 @@
+// Why a call was refused.
+pub type Problem =
+  // A field is outside its vertex, or the normal or the tangent overlaps another field.
+  | bad_layout
+  // The count of vertices is negative, or more than the buffer has room for.
+  | bad_vertex_count
+  // The count of indices isn't a multiple of three.
+  | partial_triangle
+  // There are so many vertices and indices that 32 bits might not number the copies.
+  | too_large
+  // The index at this position isn't one of the vertices.
+  | bad_index(Size)
+  // A triangle uses this vertex, whose position or texture coordinates are infinite or NaN.
+  | not_finite(Size)
+
+Problem is Shown {
+  fn text(self) -> Text {
+    match self {
+      :bad_layout => "the layout's fields overlap, or don't fit in its stride"
+      :bad_vertex_count => "the vertex count doesn't fit the buffer"
+      :partial_triangle => "the index count isn't a multiple of three"
+      :too_large => "the mesh is too large for 32-bit indices"
+      :bad_index(at) => "the index at {at} isn't one of the vertices"
+      :not_finite(vertex) => "vertex {vertex} has a number that isn't finite"
+    }
+  }
+}

@@ -48,3 +48,16 @@ pub fn Mesh.read(vertices: [u8], vertex_count: Int, layout: Layout, indices: [u3
 fn can_number(vertex_count: Size, corner_count: Size) -> Bool {
   vertex_count + corner_count <= u32.max_value()
 }
+
+pub fn Mesh.triangle_count(self) -> Size { @indices.size / 3 }
+
+pub fn Mesh.position_at(self, corner: Size) -> Vec3<F64> { @positions[@indices[corner]].to_f64() }
+
+pub fn Mesh.triangle(self, number: Size) -> [Vec3<F64>; 3] {
+  [@position_at(3 * number), @position_at(3 * number + 1), @position_at(3 * number + 2)]
+}
+
+// The corner that follows this one around its triangle.
+pub fn next_corner(corner: u32) -> u32 {
+  if corner % 3 == 2 { corner - 2 } else { corner + 1 }
+}

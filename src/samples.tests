@@ -45,3 +45,11 @@ pub fn square() -> Model {
     indices: [0, 1, 2, 0, 2, 3],
   }
 }
+
+// The same triangles with a vertex for each corner, as in an STL file.
+pub fn Model.unshared(self) -> Model {
+  Model {
+    vertices: @indices.map(index => @vertices[index]),
+    indices: List.filled_by(@indices.size, corner => u32(corner)),
+  }
+}

@@ -1,5 +1,6 @@
 // Models for the tests, and the buffers that a viewer would keep them in.
 
+import math { tau }
 import ./layout { Layout, TextureLayout }
 import ./mesh { Mesh }
 
@@ -53,3 +54,45 @@ pub fn Model.unshared(self) -> Model {
     indices: List.filled_by(@indices.size, corner => u32(corner)),
   }
 }
+
+// A cube around the origin, with a vertex for each of its eight points. A vertex's bits say which
+// of x, y and z are 1 and not -1.
+pub fn cube() -> Model {
+  quads: List<[u32; 4]> = [
+    [0, 4, 6, 2],
+    [1, 3, 7, 5],
+    [0, 1, 5, 4],
+    [2, 6, 7, 3],
+    [0, 2, 3, 1],
+    [4, 5, 7, 6],
+  ]
+  Model {
+    vertices: List.filled_by(8, bits => [sign(bits & 1), sign(bits & 2), sign(bits & 4), 0, 0]),
+    indices: quads.flat_map(([a, b, c, d]) => [a, b, c, a, c, d]),
+  }
+}
+
+fn sign(bit: Int) -> F32 {
+  if bit == 0 { -1 } else { 1 }
+}
+
+// The wall of a column around the z axis. Its texture wraps once, so the first two vertices are
+// repeated at the end.
+pub fn column(sides: Size) -> Model {
+  var model = Model { vertices: [], indices: [] }
+  for step in 0..=sides {
+    turn = F32(step % sides) / F32(sides) * F32(tau)
+    u = F32(step) / F32(sides)
+    model.vertices.extend([[turn.cos(), turn.sin(), 0, u, 0], [turn.cos(), turn.sin(), 1, u, 1]])
+  }
+
+  for step in 0..sides {
+    first = u32(2 * step)
+    model.indices.extend([first, first + 2, first + 3, first, first + 3, first + 1])
+  }
+
+  model
+}
+
+// Adds a back to each triangle, which uses the same vertices.
+pub fn Model.two_sided(self) -> Model { Model { ..self, indices: @indices + @indices.reversed() } }

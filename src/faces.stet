@@ -18,3 +18,14 @@ pub fn faces_of(mesh: Mesh) -> List<Face> {
 }
 
 pub fn Face.has_area(self) -> Bool { @normal != Vec3.zero() }
+
+// The angle at each of a triangle's corners, in radians.
+pub fn corner_angles(triangle: [Vec3<F64>; 3]) -> [F64; 3] {
+  [a, b, c] = triangle
+  twice_area = (b - a).cross(c - a).length()
+  [
+    twice_area.atan2((b - a).dot(c - a)),
+    twice_area.atan2((c - b).dot(a - b)),
+    twice_area.atan2((a - c).dot(b - c)),
+  ]
+}

@@ -1,4 +1,4 @@
-// Describes the caller's interleaved vertices, and reads and writes their fields.
+// Describes the caller's interleaved vertices, and reads their fields.
 
 import vectors { Vec2, Vec3, vec2, vec3 }
 

@@ -1,5 +1,10 @@
 // Why a call was refused.
 pub type Problem =
+  // The copies won't fit. The call will succeed if the buffer has room for this many vertices in
+  // all.
+  | needs_capacity(Size)
+  // The crease angle isn't from 0 to 180 degrees.
+  | bad_crease_angle
   // A field is outside its vertex, or the normal or the tangent overlaps another field.
   | bad_layout
   // The count of vertices is negative, or more than the buffer has room for.
@@ -16,6 +21,8 @@ pub type Problem =
 Problem is Shown {
   fn text(self) -> Text {
     match self {
+      :needs_capacity(count) => "the buffer needs room for {count} vertices"
+      :bad_crease_angle => "the crease angle isn't from 0 to 180 degrees"
       :bad_layout => "the layout's fields overlap, or don't fit in its stride"
       :bad_vertex_count => "the vertex count doesn't fit the buffer"
       :partial_triangle => "the index count isn't a multiple of three"

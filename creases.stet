@@ -38,3 +38,6 @@ export fn shade(
   indices.copy_from(plan.split.indices)
   needed
 }
+
+// Says what went wrong, in a line for a log.
+export fn describe(problem: Problem) -> Text { "{problem}" }

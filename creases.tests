@@ -78,3 +78,8 @@ test "faces that cancel out take the first one's normal" {
   expect sheet.vertex_count == 4
   expect sheet.normal(each(0..6)) == vec3(0, 0, -1)
 }
+
+test describe {
+  :needs_capacity(24) => "the buffer needs room for 24 vertices"
+  :not_finite(3)      => "vertex 3 has a number that isn't finite"
+}

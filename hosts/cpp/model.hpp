@@ -1,0 +1,57 @@
+// How a viewer might keep a model and have it shaded. Copy this, and change Vertex to suit.
+#pragma once
+
+#include <cstddef>
+#include <cstdint>
+#include <stdexcept>
+#include <string>
+#include <vector>
+
+#include "creases.h"
+
+struct Vertex {
+  float position[3];
+  float normal[3];
+  float uv[2];
+  float tangent[4];
+  uint32_t color;
+};
+
+inline constexpr creases_Layout vertex_layout = {
+    .stride = sizeof(Vertex),
+    .position = offsetof(Vertex, position),
+    .normal = offsetof(Vertex, normal),
+    .texture = {.is_some = true, .value = {.uv = offsetof(Vertex, uv), .tangent = offsetof(Vertex, tangent)}},
+};
+
+struct Model {
+  std::vector<Vertex> vertices;
+  std::vector<uint32_t> indices;
+};
+
+// Makes one call. The vertices after the first `count` are the spare capacity.
+inline creases_IntOrProblem try_shade(Model &model, size_t count, float crease_degrees) {
+  creases_MutableBytes bytes = {reinterpret_cast<uint8_t *>(model.vertices.data()),
+                                model.vertices.size() * sizeof(Vertex)};
+  return creases_shade(bytes, int64_t(count), &vertex_layout, {model.indices.data(), model.indices.size()},
+                       crease_degrees);
+}
+
+inline std::string describe(const creases_Problem &problem) {
+  creases_Text text = creases_describe(&problem);
+  std::string message(text.data, text.size);
+  creases_drop_Text(&text);
+  return message;
+}
+
+// Shades the model, and grows it by just what its copies need. Throws if the model is broken.
+inline void shade(Model &model, float crease_degrees) {
+  size_t count = model.vertices.size();
+  creases_IntOrProblem result = try_shade(model, count, crease_degrees);
+  if (result.kind == creases_IntOrProblem_failed && result.failed.kind == creases_Problem_needs_capacity) {
+    model.vertices.resize(size_t(result.failed.needs_capacity));
+    result = try_shade(model, count, crease_degrees);
+  }
+
+  if (result.kind == creases_IntOrProblem_failed) throw std::runtime_error(describe(result.failed));
+}

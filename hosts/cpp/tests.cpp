@@ -1,0 +1,148 @@
+// Tests what only a C++ caller can show: its own structs, its threads and its memory.
+#include <cmath>
+#include <cstdio>
+#include <cstdlib>
+#include <cstring>
+#include <thread>
+
+#include "model.hpp"
+
+#define CHECK(condition)                                                       \
+  do {                                                                         \
+    if (!(condition)) {                                                        \
+      std::fprintf(stderr, "%s:%d: failed: %s\n", __FILE__, __LINE__, #condition); \
+      std::exit(1);                                                            \
+    }                                                                          \
+  } while (false)
+
+namespace {
+
+const float cube_normals[6][3] = {{-1, 0, 0}, {1, 0, 0}, {0, -1, 0}, {0, 1, 0}, {0, 0, -1}, {0, 0, 1}};
+
+// Each of its eight vertices has its own number as its color.
+Model cube() {
+  Model model;
+  for (uint32_t bits = 0; bits < 8; bits++) {
+    Vertex vertex{};
+    for (int axis = 0; axis < 3; axis++) vertex.position[axis] = (bits >> axis & 1) ? 1.0f : -1.0f;
+    vertex.color = bits;
+    model.vertices.push_back(vertex);
+  }
+
+  const uint32_t quads[6][4] = {{0, 4, 6, 2}, {1, 3, 7, 5}, {0, 1, 5, 4}, {2, 6, 7, 3}, {0, 2, 3, 1}, {4, 5, 7, 6}};
+  for (auto [a, b, c, d] : quads) model.indices.insert(model.indices.end(), {a, b, c, a, c, d});
+  return model;
+}
+
+bool has_same_bytes(const Model &a, const Model &b) {
+  return a.indices == b.indices && a.vertices.size() == b.vertices.size() &&
+         std::memcmp(a.vertices.data(), b.vertices.data(), a.vertices.size() * sizeof(Vertex)) == 0;
+}
+
+bool is_equal(const float *a, const float *b) { return a[0] == b[0] && a[1] == b[1] && a[2] == b[2]; }
+
+void a_cube_gets_flat_faces() {
+  Model before = cube(), model = before;
+  shade(model, 30);
+  CHECK(model.vertices.size() == 24);
+  for (size_t corner = 0; corner < 36; corner++) {
+    const Vertex &vertex = model.vertices.at(model.indices[corner]);
+    CHECK(is_equal(vertex.normal, cube_normals[corner / 6]));
+    CHECK(is_equal(vertex.position, before.vertices[before.indices[corner]].position));
+    CHECK(vertex.color == before.indices[corner]);
+  }
+}
+
+void one_vertex_too_few_changes_nothing() {
+  Model model = cube();
+  model.vertices.resize(23);
+  Model before = model;
+  creases_IntOrProblem result = try_shade(model, 8, 30);
+  CHECK(result.kind == creases_IntOrProblem_failed && result.failed.kind == creases_Problem_needs_capacity);
+  CHECK(result.failed.needs_capacity == 24);
+  CHECK(has_same_bytes(model, before));
+}
+
+void a_broken_model_is_refused_with_a_reason() {
+  Model model = cube();
+  model.indices[35] = 8;
+  Model before = model;
+  std::string reason;
+  try {
+    shade(model, 30);
+  } catch (const std::runtime_error &error) {
+    reason = error.what();
+  }
+
+  CHECK(reason == "the index at 35 isn't one of the vertices");
+  CHECK(has_same_bytes(model, before));
+}
+
+void empty_buffers_may_be_null() {
+  Model model;
+  creases_IntOrProblem result = try_shade(model, 0, 30);
+  CHECK(result.kind == creases_IntOrProblem_ok && result.ok == 0);
+}
+
+void packed_vertices_need_no_alignment() {
+  const creases_Layout layout = {.stride = 25, .position = 13, .normal = 1, .texture = {}};
+  Model model = cube();
+  std::vector<uint8_t> bytes(24 * 25);
+  for (size_t i = 0; i < 8; i++) std::memcpy(&bytes[i * 25 + 13], model.vertices[i].position, 12);
+
+  creases_IntOrProblem result = creases_shade({bytes.data(), bytes.size()}, 8, &layout, {model.indices.data(), 36}, 30);
+  CHECK(result.kind == creases_IntOrProblem_ok && result.ok == 24);
+  for (size_t corner = 0; corner < 36; corner++) {
+    float normal[3];
+    std::memcpy(normal, &bytes[model.indices[corner] * 25 + 1], 12);
+    CHECK(is_equal(normal, cube_normals[corner / 6]));
+  }
+}
+
+bool shades_within(size_t memory_limit, Model &model) {
+  creases_Heap heap{};
+  heap.limit = memory_limit;
+  return creases_TRY(&heap, try_shade(model, 8, 30)) == creases_RETURNED;
+}
+
+// Raises the limit until the call has enough, so that it runs out at one allocation after another.
+void running_out_of_memory_changes_nothing() {
+  Model before = cube();
+  before.vertices.resize(24);
+  Model model = before;
+  size_t limit = 1;
+  for (; !shades_within(limit, model); limit += 16) {
+    CHECK(has_same_bytes(model, before));
+    CHECK(limit < 1 << 20);
+  }
+
+  CHECK(limit > 1);
+}
+
+void threads_can_shade_their_own_models_at_once() {
+  Model expected = cube();
+  shade(expected, 30);
+  std::vector<std::jthread> threads;
+  for (int i = 0; i < 4; i++) {
+    threads.emplace_back([&] {
+      for (int round = 0; round < 500; round++) {
+        Model model = cube();
+        shade(model, 30);
+        CHECK(has_same_bytes(model, expected));
+      }
+    });
+  }
+}
+
+}  // namespace
+
+int main() {
+  a_cube_gets_flat_faces();
+  one_vertex_too_few_changes_nothing();
+  a_broken_model_is_refused_with_a_reason();
+  empty_buffers_may_be_null();
+  packed_vertices_need_no_alignment();
+  running_out_of_memory_changes_nothing();
+  threads_can_shade_their_own_models_at_once();
+  std::puts("The C++ tests passed.");
+}

@@ -13,7 +13,8 @@ pub type Layout = layouts.Layout
 pub type TextureLayout = layouts.TextureLayout
 pub type Problem = problems.Problem
 
-// Writes a normal to each vertex that a triangle uses, and returns the new count of vertices.
+// Writes a normal and a tangent to each vertex that a triangle uses, and returns the new count of
+// vertices.
 //
 // `vertices` is the whole buffer: `vertex_count` vertices, and then the spare room for copies.
 // `indices` has three for each triangle, counterclockwise from its front. An edge is sharp if its

@@ -1,7 +1,7 @@
 import arrays
 import vectors { Vec3, vec3 }
 import ./shaded { is_close, shaded }
-import ./src/samples { Model, column, cube, square, stride, textured, untextured }
+import ./src/samples { Model, column, cube, mirrored_tiles, square, stride, textured, untextured }
 
 const axes: List<Vec3<F64>> = [
   vec3(-1, 0, 0),
@@ -82,4 +82,54 @@ test "faces that cancel out take the first one's normal" {
 test describe {
   :needs_capacity(24) => "the buffer needs room for 24 vertices"
   :not_finite(3)      => "vertex 3 has a number that isn't finite"
+}
+
+test "a tangent points the way that u grows, however the texture is turned or stretched" {
+  scale = each(F32(1), 1e-40, 1e38)
+  var model = square()
+  for edit vertex in model.vertices { (vertex[3], vertex[4]) = (scale * vertex[1], -vertex[0]) }
+
+  tile = shaded(model, 30)
+  corner = each(0..6)
+  expect tile.tangent(corner) == vec3(0, 1, 0) and tile.handedness(corner) == 1
+}
+
+test "a column's tangents go around it" {
+  model = each(column(16), column(16).unshared())
+  wall = shaded(model, 30)
+  for corner in 12..wall.indices.size - 12 {
+    expect is_close(wall.tangent(corner), vec3(0.0, 0, 1).cross(wall.normal(corner)))
+  }
+}
+
+// The tiles that are opposite each other have the same handedness, and their tangents would cancel.
+test "each of four mirrored tiles gets its own tangent" {
+  tiles = shaded(mirrored_tiles(bulge: 0), 30)
+  expect tiles.vertex_count == 16
+  for tile, (x, y) in [(-1.0, -1.0), (1.0, -1.0), (-1.0, 1.0), (1.0, 1.0)] {
+    for corner in 6 * tile..6 * tile + 6 {
+      bitangent = tiles.normal(corner).cross(tiles.tangent(corner)) * F64(tiles.handedness(corner))
+      expect tiles.tangent(corner) == vec3(x, 0, 0) and bitangent == vec3(0, y, 0)
+    }
+  }
+}
+
+test "a mirrored seam doesn't show in the normals" {
+  ridge = shaded(mirrored_tiles(bulge: 0.1), 30)
+  for corner in 0..24 {
+    if ridge.position(corner).x == 0 { expect is_close(ridge.normal(corner), vec3(0, 0, 1)) }
+  }
+}
+
+test "without a texture, seams need no copies and tangents aren't written" {
+  tiles = shaded(mirrored_tiles(bulge: 0), 30, untextured)
+  expect tiles.vertex_count == 9 and tiles.handedness(0).is_nan()
+}
+
+test "a face with no area in the texture borrows its neighbor's tangent" {
+  var model = square()
+  model.vertices[1] = [1, 0, 0, 0, 0]
+  tile = shaded(model, 30)
+  expect tile.vertex_count == 4 and tile.tangent(0) == vec3(1, 0, 0)
+  expect tile.tangent(1).length() == 1 and tile.tangent(1).z == 0
 }

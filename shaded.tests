@@ -2,7 +2,7 @@
 
 import vectors { Vec3 }
 import ./creases { Layout, shade }
-import ./src/layout as layouts { load_vec3 }
+import ./src/layout as layouts { load_float, load_vec3 }
 import ./src/samples { Model, color_at, stride, textured }
 
 pub data Shaded { bytes: List<u8>, vertex_count: Size, indices: List<u32> }
@@ -21,6 +21,12 @@ pub fn Shaded.position(self, corner: Size) -> Vec3<F64> {
 }
 
 pub fn Shaded.normal(self, corner: Size) -> Vec3<F64> { load_vec3(@vertex_at(corner), 12).to_f64() }
+
+pub fn Shaded.tangent(self, corner: Size) -> Vec3<F64> {
+  load_vec3(@vertex_at(corner), 32).to_f64()
+}
+
+pub fn Shaded.handedness(self, corner: Size) -> F32 { load_float(@vertex_at(corner), 44) }
 
 pub fn Shaded.color(self, corner: Size) -> u32 { @vertex_at(corner).load_le32(color_at) }
 

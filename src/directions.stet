@@ -1,42 +1,50 @@
-// Averages the faces in each group. A face counts by the angle of its corner, so the result doesn't
-// depend on how a flat polygon was cut into triangles.
+// Averages the directions of the faces in each group.
 
 import vectors { Vec3 }
-import ./faces { Face, corner_angles }
-import ./groups { Groups }
-import ./mesh { Mesh }
+import ./groups { Groups, no_group }
 
 // When unit vectors cancel to less than this, what's left is rounding error and not a direction.
-const noise = 1e-9
+const noise = 1e-8
 
-type Average { sum: Vec3<F64> = Vec3.zero(), weight: F64 = 0 }
+type Total { sum: Vec3<F64> = Vec3.zero(), weight: F64 = 0 }
 
-fn Average.add(edit self, direction: Vec3<F64>, weight: F64) {
-  @sum += direction * weight
-  @weight += weight
-}
+// Returns each group's unit direction, given each triangle's. A face counts by the angle of its
+// corner, so the result doesn't depend on how a flat polygon was cut into triangles. A group whose
+// faces cancel out takes the direction of its first.
+pub inline fn average_by_group(
+  groups: Groups,
+  angles: [F64],
+  direction_of: fn(Size) -> Vec3<F64>,
+) -> List<Vec3<F64>> {
+  var totals = List.filled(groups.count(), Total {})
+  for triangle in 0..angles.size / 3 {
+    if groups.of_corner[3 * triangle] == no_group { continue }
 
-fn Average.direction(self) -> Vec3<F64>? {
-  if @sum.length() > noise * @weight { @sum.normalize() } else { none }
-}
-
-// Returns each fan's unit normal.
-pub fn fan_normals(mesh: Mesh, faces: [Face], fans: Groups) -> List<Vec3<F64>> {
-  var averages = List.filled(fans.count, Average {}), normals = List<Vec3<F64>>()
-  for triangle, face in faces {
-    if not face.has_area() { continue }
-
-    for k, angle in corner_angles(mesh.triangle(triangle)) {
-      fan = fans.of_corner[3 * triangle + k]
-      averages[fan].add(face.normal, angle)
-      if fan == normals.size { normals.push(face.normal) }
+    direction = direction_of(triangle)
+    for corner in 3 * triangle..3 * triangle + 3 {
+      edit total = totals[groups.of_corner[corner]]
+      total.sum += direction * angles[corner]
+      total.weight += angles[corner]
     }
   }
 
-  // A fan whose faces cancel out keeps the normal of its first.
-  for fan, average in averages {
-    if average.direction() is some(normal) { normals[fan] = normal }
-  }
+  List.filled_by(
+    groups.count(),
+    group => unit(totals[group].sum, totals[group].weight)
+      else direction_of(groups.first_triangles[group]),
+  )
+}
 
-  normals
+// Returns the unit vector at right angles to a unit normal that's closest to a direction. If
+// there's no direction, or it's along the normal, any will do.
+pub fn tangent_toward(direction: Vec3<F64>, normal: Vec3<F64>) -> Vec3<F64> {
+  unit(direction - normal * normal.dot(direction), 1)
+    else normal.unit_perpendicular()
+    else panic("a normal is a unit vector")
+}
+
+// Normalizes a sum of vectors whose lengths add up to `weight`, unless they've canceled out.
+fn unit(sum: Vec3<F64>, weight: F64) -> Vec3<F64>? {
+  length = sum.length()
+  if length > noise * weight { sum / length } else { none }
 }

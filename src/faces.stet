@@ -1,31 +1,58 @@
-// Works out which way each triangle faces. The arithmetic is in F64, where no product of the
-// caller's F32s overflows or vanishes, so a model's scale doesn't matter.
+// Works out which way each triangle faces, and how its texture lies. The arithmetic is in F64,
+// where no product of the caller's F32s overflows or vanishes, so a model's scale doesn't matter.
 
 import vectors { Vec3 }
 import ./mesh { Mesh }
+
+// How a texture looks from a face's front. A face is unmapped if it has no area, either in space or
+// in the texture.
+pub type Mapping = upright | mirrored | unmapped
 
 pub data Face {
   // A unit vector toward the side from which the corners run counterclockwise. It's zero if the
   // triangle has no area.
   normal: Vec3<F64>,
+  mapping: Mapping,
 }
 
 pub fn faces_of(mesh: Mesh) -> List<Face> {
   List.filled_by(mesh.triangle_count(), triangle => {
     [a, b, c] = mesh.triangle(triangle)
-    Face { normal: (b - a).cross(c - a).normalize_or_zero() }
+    match (b - a).cross(c - a).normalize() {
+      some(normal) => Face { normal, mapping: mapping_of(mesh, triangle) }
+      none => Face { normal: Vec3.zero(), mapping: :unmapped }
+    }
   })
 }
 
 pub fn Face.has_area(self) -> Bool { @normal != Vec3.zero() }
 
-// The angle at each of a triangle's corners, in radians.
-pub fn corner_angles(triangle: [Vec3<F64>; 3]) -> [F64; 3] {
-  [a, b, c] = triangle
-  twice_area = (b - a).cross(c - a).length()
-  [
-    twice_area.atan2((b - a).dot(c - a)),
-    twice_area.atan2((c - b).dot(a - b)),
-    twice_area.atan2((a - c).dot(b - c)),
-  ]
+fn mapping_of(mesh: Mesh, triangle: Size) -> Mapping {
+  if not mesh.has_texture() { return :unmapped }
+
+  [a, b, c] = mesh.uv_triangle(triangle)
+  area = (b - a).cross(c - a)
+  if area > 0 { :upright } else if area < 0 { :mirrored } else { :unmapped }
+}
+
+// The unit vector along a mapped face in which u grows and v stays the same.
+pub fn face_tangent(mesh: Mesh, triangle: Size, mapping: Mapping) -> Vec3<F64> {
+  [a, b, c] = mesh.triangle(triangle)
+  [uv_a, uv_b, uv_c] = mesh.uv_triangle(triangle)
+  along = ((b - a) * (uv_c.y - uv_a.y) - (c - a) * (uv_b.y - uv_a.y)).normalize_or_zero()
+  if mapping == :mirrored { -along } else { along }
+}
+
+// The angle at each corner, in radians.
+pub fn corner_angles(mesh: Mesh) -> List<F64> {
+  var angles = List<F64>()
+  for triangle in 0..mesh.triangle_count() {
+    [a, b, c] = mesh.triangle(triangle)
+    twice_area = (b - a).cross(c - a).length()
+    angles.push(twice_area.atan2((b - a).dot(c - a)))
+    angles.push(twice_area.atan2((c - b).dot(a - b)))
+    angles.push(twice_area.atan2((a - c).dot(b - c)))
+  }
+
+  angles
 }

@@ -57,6 +57,14 @@ pub fn Mesh.triangle(self, number: Size) -> [Vec3<F64>; 3] {
   [@position_at(3 * number), @position_at(3 * number + 1), @position_at(3 * number + 2)]
 }
 
+pub fn Mesh.has_texture(self) -> Bool { not @uvs.is_empty() }
+
+pub fn Mesh.uv_at(self, corner: Size) -> Vec2<F64> { @uvs[@indices[corner]].to_f64() }
+
+pub fn Mesh.uv_triangle(self, number: Size) -> [Vec2<F64>; 3] {
+  [@uv_at(3 * number), @uv_at(3 * number + 1), @uv_at(3 * number + 2)]
+}
+
 // The corner that follows this one around its triangle.
 pub fn next_corner(corner: u32) -> u32 {
   if corner % 3 == 2 { corner - 2 } else { corner + 1 }

@@ -1,40 +1,62 @@
 // Works out all that a call will write, so that it can still be refused with nothing changed.
 
-import vectors { Vec3, vec3 }
-import ./directions { fan_normals }
-import ./faces { Face, faces_of }
-import ./groups { Groups, no_group }
-import ./writing { Frame }
+import vectors { Vec3, Vec4, vec3 }
+import ./directions { average_by_group, tangent_toward }
+import ./faces { Face, corner_angles, face_tangent, faces_of }
+import ./groups { no_group }
 import ./mesh { Mesh }
-import ./smoothing { CreaseAngle, find_fans }
+import ./smoothing { CreaseAngle, Smoothing }
 import ./split { Split }
+import ./writing { Frame }
 
 // For a vertex whose triangles all have no area, and so are never seen.
 const unseen_normal: Vec3<F64> = vec3(0, 0, 1)
 
-pub type Plan { pub readonly split: Split, faces: List<Face>, fans: Groups }
+pub type Plan { pub readonly split: Split, faces: List<Face>, smoothing: Smoothing }
 
 pub fn Plan.of(mesh: Mesh, angle: CreaseAngle) -> Plan {
   faces = faces_of(mesh)
-  fans = find_fans(mesh, faces, angle)
+  smoothing = Smoothing.of(mesh, faces, angle)
+
+  // Fans go first, so that an unmapped corner, which is in no patch, stays on a vertex of its fan.
   var split = Split.new(mesh.indices, u32(mesh.positions.size))
-  split.separate(fans.of_corner)
-  Plan { split, faces, fans }
+  split.separate(smoothing.fans.of_corner)
+  split.separate(smoothing.patches.of_corner)
+  Plan { split, faces, smoothing }
 }
 
 // Returns each vertex's frame, or none if no triangle uses it.
 pub fn Plan.frames(self, mesh: Mesh) -> List<Frame?> {
-  normals = fan_normals(mesh, @faces, @fans)
-  fan_of_vertex = @split.groups_by_vertex(@fans.of_corner)
+  Smoothing { fans, patches } = @smoothing
+  angles = corner_angles(mesh)
+  normals = average_by_group(fans, angles, triangle => @faces[triangle].normal)
+  tangents = average_by_group(
+    patches,
+    angles,
+    triangle => face_tangent(mesh, triangle, @faces[triangle].mapping),
+  )
+  fan_of_vertex = @split.groups_by_vertex(fans.of_corner)
+  patch_of_vertex = @split.groups_by_vertex(patches.of_corner)
 
   var frames = List<Frame?>.filled(@split.vertex_count(), none)
   for vertex in @split.indices {
     if frames[vertex] is not none { continue }
 
     fan = fan_of_vertex[vertex]
+    patch = patch_of_vertex[vertex]
     normal = if fan == no_group { unseen_normal } else { normals[fan] }
-    frames[vertex] = Frame { normal: normal.to_f32() }
+    frames[vertex] = if patch == no_group {
+      frame(normal, Vec3.zero(), is_mirrored: false)
+    } else {
+      is_mirrored = @faces[patches.first_triangles[patch]].mapping == :mirrored
+      frame(normal, tangents[patch], is_mirrored)
+    }
   }
 
   frames
+}
+
+fn frame(normal: Vec3<F64>, texture_direction: Vec3<F64>, is_mirrored: Bool) -> Frame {
+  tangent = tangent_toward(texture_direction, normal).to_f32()
+  Frame { normal: normal.to_f32(), tangent: Vec4.of(tangent, if is_mirrored { -1 } else { 1 }) }
 }

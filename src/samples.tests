@@ -96,3 +96,19 @@ pub fn column(sides: Size) -> Model {
 
 // Adds a back to each triangle, which uses the same vertices.
 pub fn Model.two_sided(self) -> Model { Model { ..self, indices: @indices + @indices.reversed() } }
+
+// Four squares around the origin, whose texture is mirrored across both axes. It bulges toward +z.
+pub fn mirrored_tiles(bulge: F32) -> Model {
+  var model = Model { vertices: [], indices: [] }
+  for y in [F32(-1), 0, 1] {
+    for x in [F32(-1), 0, 1] {
+      model.vertices.push([x, y, -bulge * x.abs(), x.abs(), y.abs()])
+    }
+  }
+
+  for first in [u32(0), 1, 3, 4] {
+    model.indices.extend([first, first + 1, first + 4, first, first + 4, first + 3])
+  }
+
+  model
+}

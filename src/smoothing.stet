@@ -1,5 +1,4 @@
-// Decides which corners share a normal. A *fan* is the corners around one point whose faces are
-// joined by smooth edges.
+// Decides which corners share a normal, and which share a tangent.
 
 import ./edges { Side, each_shared_edge }
 import ./faces { Face }
@@ -20,21 +19,44 @@ pub fn CreaseAngle.of(degrees: F32) -> CreaseAngle? {
   CreaseAngle { min_cosine: if limit < 180 { limit.to_radians().cos() } else { -F64.infinity() } }
 }
 
-pub fn find_fans(mesh: Mesh, faces: [Face], angle: CreaseAngle) -> Groups {
-  var fans = Joins.new()
+pub data Smoothing {
+  // A fan is the corners around one point whose faces are joined by smooth edges. They share a
+  // normal.
+  fans: Groups,
+  // A patch is the part of a fan that's joined by edges with no seam. Its corners share a tangent.
+  patches: Groups,
+}
+
+pub fn Smoothing.of(mesh: Mesh, faces: [Face], angle: CreaseAngle) -> Smoothing {
+  var fans = Joins.new(), patches = Joins.new()
   each_shared_edge(mesh, faces, sides => {
     for at, a in sides {
       for b in sides[..at] {
-        if is_smooth(a, b, faces, angle) { fans.add(a, b) }
+        if not is_smooth(a, b, faces, angle) { continue }
+
+        fans.add(a, b)
+        if is_seamless(a, b, mesh, faces) { patches.add(a, b) }
       }
     }
   })
 
-  fans.groups(faces, face => face.has_area())
+  Smoothing {
+    fans: fans.groups(faces, face => face.has_area()),
+    patches: patches.groups(faces, face => face.mapping != :unmapped),
+  }
 }
 
 // Whether the edge is smooth between these two of its sides.
 fn is_smooth(a: Side, b: Side, faces: [Face], angle: CreaseAngle) -> Bool {
   a.is_rising() != b.is_rising()
     and faces[a.triangle()].normal.dot(faces[b.triangle()].normal) >= angle.min_cosine
+}
+
+// Whether the texture carries on across the edge, with no jump and no mirroring.
+fn is_seamless(a: Side, b: Side, mesh: Mesh, faces: [Face]) -> Bool {
+  mapping = faces[a.triangle()].mapping
+  mapping != :unmapped
+    and mapping == faces[b.triangle()].mapping
+    and mesh.uv_at(a.low_corner) == mesh.uv_at(b.low_corner)
+    and mesh.uv_at(a.high_corner) == mesh.uv_at(b.high_corner)
 }

@@ -1,10 +1,10 @@
 // Makes the planned changes to the caller's vertices.
 
-import vectors { Vec3 }
+import vectors { Vec3, Vec4 }
 import ./layout { Layout }
 
 // What's written to a vertex.
-pub data Frame { normal: Vec3<F32> }
+pub data Frame { normal: Vec3<F32>, tangent: Vec4<F32> }
 
 pub fn append_copies(edit vertices: [u8], vertex_count: Size, layout: Layout, sources: [u32]) {
   stride = Int(layout.stride)
@@ -21,7 +21,11 @@ pub fn store_frames(edit vertices: [u8], layout: Layout, frames: [Frame?]) {
 }
 
 fn store_frame(edit vertex: [u8], layout: Layout, frame: Frame) {
-  store_floats(edit vertex, layout.normal, [frame.normal.x, frame.normal.y, frame.normal.z])
+  Frame { normal, tangent } = frame
+  store_floats(edit vertex, layout.normal, [normal.x, normal.y, normal.z])
+  if layout.texture is some(texture) {
+    store_floats(edit vertex, texture.tangent, [tangent.x, tangent.y, tangent.z, tangent.w])
+  }
 }
 
 inline fn store_floats(edit bytes: [u8], at: Size, numbers: [F32]) {

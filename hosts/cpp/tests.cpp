@@ -4,6 +4,7 @@
 #include <cstdlib>
 #include <cstring>
 #include <thread>
+#include <utility>
 
 #include "model.hpp"
 
@@ -50,6 +51,22 @@ void a_cube_gets_flat_faces() {
     CHECK(is_equal(vertex.normal, cube_normals[corner / 6]));
     CHECK(is_equal(vertex.position, before.vertices[before.indices[corner]].position));
     CHECK(vertex.color == before.indices[corner]);
+  }
+}
+
+void a_mirrored_seam_splits_tangents_and_not_normals() {
+  Model model;
+  for (auto [x, y] : {std::pair{0.f, 0.f}, {0.f, 1.f}, {1.f, 0.f}, {-1.f, 0.f}}) {
+    model.vertices.push_back({.position = {x, y, 0}, .normal = {}, .uv = {std::fabs(x), y}, .tangent = {}, .color = 0});
+  }
+
+  model.indices = {0, 2, 1, 0, 1, 3};
+  shade(model, 30);
+  CHECK(model.indices == (std::vector<uint32_t>{0, 2, 1, 4, 5, 3}));
+  for (size_t corner = 0; corner < 6; corner++) {
+    const Vertex &vertex = model.vertices.at(model.indices[corner]);
+    float side = corner < 3 ? 1.0f : -1.0f;
+    CHECK(vertex.normal[2] == 1 && vertex.tangent[0] == side && vertex.tangent[3] == side);
   }
 }
 
@@ -138,6 +155,7 @@ void threads_can_shade_their_own_models_at_once() {
 
 int main() {
   a_cube_gets_flat_faces();
+  a_mirrored_seam_splits_tangents_and_not_normals();
   one_vertex_too_few_changes_nothing();
   a_broken_model_is_refused_with_a_reason();
   empty_buffers_may_be_null();

@@ -1,0 +1,202 @@
+// A slow and obvious version of the rules, which shares no code with the library, and tests that
+// compare the two on tangled meshes.
+
+import random
+import vectors { Vec2, Vec3, vec2, vec3 }
+import ./creases { shade }
+import ./shaded { Shaded, is_close, shaded }
+import ./src/samples { Model, stride, textured }
+
+// A triangle as seen from one of its corners, which is first in each array.
+data Corner { points: [Vec3<F64>; 3], uvs: [Vec2<F64>; 3] }
+
+fn corners_of(model: Model) -> List<Corner> {
+  List.filled_by(model.indices.size, corner => {
+    first = corner - corner % 3
+    [a, b, c] = [0, 1, 2].map(k => model.vertices[model.indices[first + (corner + k) % 3]])
+      else panic("a triangle has three corners")
+    Corner { points: [point(a), point(b), point(c)], uvs: [uv(a), uv(b), uv(c)] }
+  })
+}
+
+fn point(vertex: [F32; 5]) -> Vec3<F64> { vec3(vertex[0], vertex[1], vertex[2]).to_f64() }
+
+fn uv(vertex: [F32; 5]) -> Vec2<F64> { vec2(vertex[3], vertex[4]).to_f64() }
+
+fn Corner.edge(self, to: Size) -> Vec3<F64> { @points[to] - @points[0] }
+
+fn Corner.uv_edge(self, to: Size) -> Vec2<F64> { @uvs[to] - @uvs[0] }
+
+fn Corner.normal(self) -> Vec3<F64> { @edge(1).cross(@edge(2)).normalize_or_zero() }
+
+fn Corner.has_area(self) -> Bool { @normal() != Vec3.zero() }
+
+fn Corner.uv_area(self) -> F64 { @uv_edge(1).cross(@uv_edge(2)) }
+
+fn Corner.is_mapped(self) -> Bool { @has_area() and @uv_area() != 0 }
+
+fn Corner.angle(self) -> F64 { angle_between(@edge(1), @edge(2)) }
+
+// How the position changes with u.
+fn Corner.tangent(self) -> Vec3<F64> {
+  ((@edge(1) * @uv_edge(2).y - @edge(2) * @uv_edge(1).y) / @uv_area()).normalize_or_zero()
+}
+
+fn angle_between(a: Vec3<F64>, b: Vec3<F64>) -> F64 {
+  (a.dot(b) / a.length() / b.length()).clamp(-1, 1).acos()
+}
+
+// Whether a's triangle leaves their point by a smooth edge that b's arrives by.
+fn is_smooth(a: Corner, b: Corner, degrees: F64) -> Bool {
+  a.points[0] == b.points[0]
+    and a.points[1] == b.points[2]
+    and a.has_area()
+    and b.has_area()
+    and angle_between(a.normal(), b.normal()).to_degrees() <= degrees + 0.01
+}
+
+fn is_seamless(a: Corner, b: Corner, degrees: F64) -> Bool {
+  is_smooth(a, b, degrees)
+    and a.uv_area() * b.uv_area() > 0
+    and a.uvs[0] == b.uvs[0]
+    and a.uvs[1] == b.uvs[2]
+}
+
+// The corners that a chain of joins leads to, in order.
+fn reached(corners: [Corner], start: Int, is_joined: fn(Corner, Corner) -> Bool) -> List<Int> {
+  var found: List<Int> = [start], done = 0
+  while done < found.size {
+    a = corners[found[done]]
+    for number, b in corners {
+      if is_joined(a, b) or is_joined(b, a) { found.push_unique(number) }
+    }
+
+    done += 1
+  }
+
+  found.sorted()
+}
+
+// Returns none if the directions cancel out.
+fn average(corners: [Corner], group: [Int], direction: fn(Corner) -> Vec3<F64>) -> Vec3<F64>? {
+  var sum = Vec3<F64>.zero()
+  for number in group { sum += direction(corners[number]) * corners[number].angle() }
+  if sum.length() > 1e-6 { sum.normalize() } else { none }
+}
+
+// Random triangles on a few points of a small grid, so that many share an edge, lie in one plane or
+// have no area. Several vertices may be at one point, with the same texture coordinates or others.
+fn tangle(seed: u64) -> Model {
+  var rng = random.new(seed)
+  places =
+    List.filled_by(3 + rng.below(5), _ => [F32(rng.below(3)), F32(rng.below(3)), F32(rng.below(2))])
+  vertices: List<[F32; 5]> = List.filled_by(places.size + rng.below(4), number => {
+    [x, y, z] = places[number % places.size]
+    if rng.below(4) == 0 {
+      [x, y, z, F32(rng.below(3)), F32(rng.below(3))]
+    } else {
+      [x, y, z, x, y]
+    }
+  })
+
+  Model { vertices, indices: List.filled_by(3 * rng.below(20), _ => u32(rng.below(vertices.size))) }
+}
+
+type Degrees = u8 where it <= 180
+
+test "normals, tangents and copies agree with the plain version" (seed: u64, degrees: Degrees) {
+  model = tangle(seed)
+  corners = corners_of(model)
+  actual = shaded(model, F32(degrees))
+
+  // Each vertex needs a version for each patch, and for each fan that it has no patch in.
+  var fans = Set<(u32, Int)>(), mapped_fans = Set<(u32, Int)>(), patches = Set<(u32, Int)>()
+  for number, corner in corners {
+    if not corner.has_area() { continue }
+
+    fan = reached(corners, number, (a, b) => is_smooth(a, b, F64(degrees)))
+    normal = average(corners, fan, each => each.normal()) else corners[fan[0]].normal()
+    expect is_close(actual.normal(number), normal)
+    expect actual.normal(number) == actual.normal(fan[0])
+    fans.add((model.indices[number], fan[0]))
+    if not corner.is_mapped() { continue }
+
+    patch = reached(corners, number, (a, b) => is_seamless(a, b, F64(degrees)))
+    along = average(corners, patch, each => each.tangent()) else corners[patch[0]].tangent()
+    across = normal.cross(along).cross(normal)
+    if across.length() > 1e-6 {
+      expect is_close(actual.tangent(number), across / across.length())
+    }
+
+    expect actual.tangent(number) == actual.tangent(patch[0])
+    expect F64(actual.handedness(number)) == corner.uv_area().sign()
+    mapped_fans.add((model.indices[number], fan[0]))
+    patches.add((model.indices[number], patch[0]))
+  }
+
+  versions = patches.size + fans.size - mapped_fans.size
+  originals = Set.of(fans.map(((vertex, _)) => vertex)).size
+  expect actual.vertex_count == model.vertices.size + versions - originals
+}
+
+test "only normals, tangents and copies are written" (seed: u64, degrees: Degrees) {
+  model = tangle(seed)
+  before = model.bytes(spare: model.indices.size)
+  actual = shaded(model, F32(degrees))
+  for corner, source in model.indices {
+    expect own_data(actual.vertex_at(corner)) == own_data(before.chunk(source, stride))
+  }
+
+  for vertex in 0..before.size / stride {
+    is_used = actual.indices.has(u32(vertex))
+    expect is_used == (actual.bytes.chunk(vertex, stride) != before.chunk(vertex, stride))
+    if vertex >= model.vertices.size { expect is_used == (vertex < actual.vertex_count) }
+  }
+}
+
+// A vertex without its normal and tangent.
+fn own_data(vertex: [u8]) -> List<u8> { concat([vertex[..12], vertex[24..32], vertex[48..]]) }
+
+test "the reported capacity is enough, and one fewer isn't" (seed: u64, degrees: Degrees) {
+  model = tangle(seed)
+  count = model.vertices.size
+  needed = shaded(model, F32(degrees)).vertex_count
+  var indices = copy model.indices
+  if needed > count {
+    var short = model.bytes(spare: needed - count - 1)
+    expect shade(edit short, count, textured, edit indices, F32(degrees)) fails :needs_capacity(
+      needed
+    )
+    expect short == model.bytes(spare: needed - count - 1) and indices == model.indices
+  }
+
+  var exact = model.bytes(spare: needed - count)
+  expect shade(edit exact, count, textured, edit indices, F32(degrees)) == needed
+}
+
+test "shading a second time changes nothing" (seed: u64, degrees: Degrees) {
+  once = shaded(tangle(seed), F32(degrees))
+  var twice = copy once
+  twice.vertex_count =
+    shade(edit twice.bytes, once.vertex_count, textured, edit twice.indices, F32(degrees))
+  expect twice == once
+}
+
+const extremes: List<F32> = [0, -0.0, 1, 1.0000001, -1, 1e-45, -1e-30, 1e-7, 1e20, 3.4e38, -3.4e38]
+
+test "every corner gets a usable frame, whatever the numbers" (seed: u64, degrees: Degrees) {
+  var model = tangle(seed), rng = random.new(~seed)
+  for edit vertex in model.vertices {
+    for edit number in vertex {
+      if rng.below(2) == 0 { number = extremes[rng.below(extremes.size)] }
+    }
+  }
+
+  actual = shaded(model, F32(degrees))
+  for corner in 0..model.indices.size {
+    expect actual.normal(corner).length().is_near(1, 1e-6)
+    expect actual.tangent(corner).length().is_near(1, 1e-6)
+    expect actual.normal(corner).dot(actual.tangent(corner)).abs() < 1e-6
+    expect actual.handedness(corner).abs() == 1
+  }
+}

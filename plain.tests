@@ -102,10 +102,24 @@ fn tangle(seed: u64) -> Model {
   Model { vertices, indices: List.filled_by(3 * rng.below(20), _ => u32(rng.below(vertices.size))) }
 }
 
+// Many triangles on one edge, at random angles and wound either way.
+fn book(seed: u64) -> Model {
+  var rng = random.new(seed)
+  var model = Model { vertices: [[0, 0, 0, 0, 0], [0, 0, 1, 0, 1], [0, 0, 1, 0, 2]], indices: [] }
+  for _ in 0..3 + rng.below(16) {
+    top = u32(1 + rng.below(2))
+    tip = u32(model.vertices.size)
+    model.vertices.push([F32(rng.below(9) - 4), F32(rng.below(9) - 4), 0, F32(rng.below(3) - 1), 0])
+    model.indices.extend(if rng.below(2) == 0 { [0, top, tip] } else { [top, 0, tip] })
+  }
+
+  model
+}
+
 type Degrees = u8 where it <= 180
 
 test "normals, tangents and copies agree with the plain version" (seed: u64, degrees: Degrees) {
-  model = tangle(seed)
+  model = each(tangle(seed), book(seed))
   corners = corners_of(model)
   actual = shaded(model, F32(degrees))
 

@@ -48,3 +48,7 @@ test "each side of a two-sided sheet is smooth by itself" {
 test "a triangle with no area is in no fan" {
   expect fans(Model { ..square(), indices: [0, 0, 1] }, 30).of_corner == [no_group; 3]
 }
+
+test "a square that's repeated many times doesn't take a test for each pair" {
+  expect fans(Model { ..square(), indices: square().indices.repeat(20_000) }, 30).count() == 40_002
+}

@@ -12,6 +12,7 @@ pub type Mesh {
   // This is empty if the layout has no texture.
   pub readonly uvs: List<Vec2<F32>>,
 }
+  claim every index in @indices { index < @positions.size }
 
 pub fn Mesh.read(vertices: [u8], vertex_count: Int, layout: Layout, indices: [u32]) -> Mesh
     fails Problem {

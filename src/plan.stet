@@ -15,6 +15,8 @@ const unseen_normal: Vec3<F64> = vec3(0, 0, 1)
 pub type Plan { pub readonly split: Split, faces: List<Face>, smoothing: Smoothing }
 
 pub fn Plan.of(mesh: Mesh, angle: CreaseAngle) -> Plan {
+  claim result.split.own_count == mesh.positions.size and result.split.stands_for(mesh.indices)
+
   faces = faces_of(mesh)
   smoothing = Smoothing.of(mesh, faces, angle)
 

@@ -9,10 +9,29 @@ pub type Split {
   // The caller's vertex that each vertex comes from. The caller's own are first, and then the
   // copies.
   pub readonly sources: List<u32>,
+  // How many of the vertices are the caller's own.
+  pub readonly own_count: Size,
+}
+  claim @own_count <= @sources.size
+  claim every vertex in 0..@own_count { @sources[vertex] == vertex }
+  claim every source in @sources { source < @own_count }
+  claim every index in @indices { index < @sources.size }
+
+pub spec fn Split.source_of(self, corner: Int) -> Int { @sources[@indices[corner]] }
+
+// Whether each corner uses the vertex that the caller gave it, or a copy of that one.
+pub spec fn Split.stands_for(self, indices: [u32]) -> Bool {
+  @indices.size == indices.size
+    and every corner in 0..indices.size { @source_of(corner) == indices[corner] }
 }
 
 pub fn Split.new(indices: [u32], vertex_count: u32) -> Split {
-  Split { indices: copy indices, sources: List.filled_by(vertex_count, vertex => u32(vertex)) }
+  proved require every index in indices { index < vertex_count }
+
+  claim result.own_count == vertex_count and result.stands_for(indices)
+
+  sources = List.filled_by(vertex_count, vertex => u32(vertex))
+  Split { indices: copy indices, sources, own_count: vertex_count }
 }
 
 pub fn Split.vertex_count(self) -> Size { @sources.size }
@@ -22,8 +41,50 @@ pub fn Split.vertex_count(self) -> Size { @sources.size }
 pub fn Split.separate(edit self, group_of_corner: [u32]) {
   require group_of_corner.size == @indices.size
 
+  spec before = old self
+  claim @own_count == before.own_count and @indices.size == before.indices.size
+  claim every corner in 0..@indices.size { @source_of(corner) == before.source_of(corner) }
+
+  // Corners in groups share a vertex just if they did before, and their group is the same.
+  claim every a in 0..@indices.size {
+    every b in 0..@indices.size {
+      if group_of_corner[a] != no_group and group_of_corner[b] != no_group {
+        (@indices[a] == @indices[b])
+          == (before.indices[a] == before.indices[b] and group_of_corner[a] == group_of_corner[b])
+      }
+    }
+  }
+
   var keepers = List.filled(@sources.size, no_group), copies = Map<(u32, u32), u32>()
+  spec var keys = List<(u32, u32)>()
   for corner, group in group_of_corner {
+    invariant @own_count == before.own_count and @indices.size == before.indices.size
+    invariant keepers.size == before.sources.size and @sources.size == keepers.size + keys.size
+    invariant every vertex in 0..keepers.size { @sources[vertex] == before.sources[vertex] }
+    invariant every source in @sources { source < @own_count }
+    invariant every index in @indices { index < @sources.size }
+    invariant every other in 0..@indices.size {
+      @sources[@indices[other]] == before.source_of(other)
+    }
+
+    invariant every later in corner..@indices.size { @indices[later] == before.indices[later] }
+    invariant every key, added in copies {
+      key.0 < keepers.size <= added < @sources.size
+        and @sources[added] == @sources[key.0]
+        and keys[added - keepers.size] == key
+    }
+
+    invariant every done in 0..corner {
+      if group_of_corner[done] != no_group {
+        keepers[before.indices[done]] != no_group
+          and if keepers[before.indices[done]] == group_of_corner[done] {
+            @indices[done] == before.indices[done]
+          } else {
+            copies.get((before.indices[done], group_of_corner[done])) == @indices[done]
+          }
+      }
+    }
+
     if group == no_group { continue }
 
     vertex = @indices[corner]
@@ -32,7 +93,10 @@ pub fn Split.separate(edit self, group_of_corner: [u32]) {
 
     next = u32(@sources.size)
     @indices[corner] = copies.get_or_insert((vertex, group), next)
-    if @indices[corner] == next { @sources.push(@sources[vertex]) }
+    if @indices[corner] == next {
+      @sources.push(@sources[vertex])
+      spec keys = keys + [(vertex, group)]
+    }
   }
 }
 

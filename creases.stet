@@ -7,7 +7,7 @@ import ./src/mesh { Mesh }
 import ./src/plan { Plan }
 import ./src/problem as problems
 import ./src/smoothing { CreaseAngle }
-import ./src/writing { append_copies, store_frames }
+import ./src/writing { append_copies, has_same_data, store_frames }
 
 pub type Layout = layouts.Layout
 pub type TextureLayout = layouts.TextureLayout
@@ -26,6 +26,33 @@ export fn shade(
   edit indices: [u32],
   crease_degrees: F32,
 ) -> Size fails Problem {
+  spec stride = Int(layout.stride)
+
+  // A call that's refused changes nothing.
+  claim if fails { vertices == old vertices and indices == old indices }
+
+  // Every corner keeps its place in the list, and its vertex's data, such as its exact position.
+  claim if succeeds {
+    every corner in 0..indices.size {
+      indices[corner] < result
+        and has_same_data(
+          vertices.chunk(indices[corner], stride),
+          (old vertices).chunk((old indices)[corner], stride),
+          layout,
+        )
+    }
+  }
+
+  // The caller's vertices stay where they are, and nothing after the last copy is written.
+  claim if succeeds {
+    vertex_count <= result
+      and result * stride <= vertices.size
+      and vertices[result * stride..] == (old vertices)[result * stride..]
+      and every vertex in 0..vertex_count {
+        has_same_data(vertices.chunk(vertex, stride), (old vertices).chunk(vertex, stride), layout)
+      }
+  }
+
   angle = CreaseAngle.of(crease_degrees) else fail :bad_crease_angle
   mesh = Mesh.read(vertices, vertex_count, layout, indices)
   plan = Plan.of(mesh, angle)
@@ -34,7 +61,7 @@ export fn shade(
   frames = plan.frames(mesh)
 
   // Nothing from here on fails or allocates, so even a lack of memory leaves the buffers alone.
-  append_copies(edit vertices, vertex_count, layout, plan.split.sources)
+  append_copies(edit vertices, plan.split, layout.stride)
   store_frames(edit vertices, layout, frames)
   indices.copy_from(plan.split.indices)
   needed

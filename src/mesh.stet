@@ -17,6 +17,12 @@ pub type Mesh {
 pub fn Mesh.read(vertices: [u8], vertex_count: Int, layout: Layout, indices: [u32]) -> Mesh
     fails Problem {
   from indices
+  claim if succeeds {
+    layout.is_valid()
+      and result.positions.size == vertex_count
+      and result.indices == indices
+      and vertex_count * layout.stride <= vertices.size
+  }
 
   if not layout.is_valid() { fail :bad_layout }
   if not 0 <= vertex_count <= layout.capacity(vertices) { fail :bad_vertex_count }

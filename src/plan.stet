@@ -29,6 +29,8 @@ pub fn Plan.of(mesh: Mesh, angle: CreaseAngle) -> Plan {
 
 // Returns each vertex's frame, or none if no triangle uses it.
 pub fn Plan.frames(self, mesh: Mesh) -> List<Frame?> {
+  claim result.size == @split.sources.size
+
   Smoothing { fans, patches } = @smoothing
   angles = corner_angles(mesh)
   normals = average_by_group(fans, angles, triangle => @faces[triangle].normal)

@@ -2,25 +2,79 @@
 
 import vectors { Vec3, Vec4 }
 import ./layout { Layout }
+import ./split { Split }
 
 // What's written to a vertex.
 pub data Frame { normal: Vec3<F32>, tangent: Vec4<F32> }
 
-pub fn append_copies(edit vertices: [u8], vertex_count: Size, layout: Layout, sources: [u32]) {
-  stride = Int(layout.stride)
-  for vertex in vertex_count..sources.size {
-    vertices.copy_items(sources[vertex] * stride, vertex * stride, stride)
+// Whether two vertices are the same, byte for byte, apart from their normals and tangents.
+pub spec fn has_same_data(a: [u8], b: [u8], layout: Layout) -> Bool {
+  a.size == b.size and every at in 0..a.size {
+    a[at] == b[at]
+      or layout.normal <= at < layout.normal + 12
+      or (layout.texture is some(texture) and texture.tangent <= at < texture.tangent + 16)
+  }
+}
+
+pub fn append_copies(edit vertices: [u8], split: Split, stride: u32) {
+  require split.sources.size * stride <= vertices.size
+
+  claim never allocates
+  claim never panics
+  claim every vertex in 0..split.sources.size {
+    vertices.chunk(vertex, stride) == (old vertices).chunk(split.sources[vertex], stride)
+  }
+
+  claim vertices[split.sources.size * stride..] == (old vertices)[split.sources.size * stride..]
+
+  sources = split.sources
+  for vertex in split.own_count..sources.size {
+    invariant every done in 0..vertex {
+      vertices.chunk(done, stride) == (old vertices).chunk(sources[done], stride)
+    }
+
+    invariant vertices[sources.size * stride..] == (old vertices)[sources.size * stride..]
+
+    vertices.copy_items(Int(sources[vertex]) * stride, vertex * stride, stride)
   }
 }
 
 pub fn store_frames(edit vertices: [u8], layout: Layout, frames: [Frame?]) {
+  require layout.is_valid(), frames.size * layout.stride <= vertices.size
+
+  claim never allocates
+  claim never panics
+  claim every vertex in 0..frames.size {
+    has_same_data(
+      vertices.chunk(vertex, layout.stride),
+      (old vertices).chunk(vertex, layout.stride),
+      layout,
+    )
+  }
+
+  claim vertices[frames.size * layout.stride..] == (old vertices)[frames.size * layout.stride..]
+
   for vertex, maybe_frame in frames {
+    invariant every done in 0..vertex {
+      has_same_data(
+        vertices.chunk(done, layout.stride),
+        (old vertices).chunk(done, layout.stride),
+        layout,
+      )
+    }
+
+    invariant vertices[vertex * layout.stride..] == (old vertices)[vertex * layout.stride..]
+
     frame = maybe_frame else continue
     store_frame(edit vertices.chunk(vertex, layout.stride), layout, frame)
   }
 }
 
 fn store_frame(edit vertex: [u8], layout: Layout, frame: Frame) {
+  require layout.is_valid(), vertex.size == layout.stride
+
+  claim has_same_data(vertex, old vertex, layout)
+
   Frame { normal, tangent } = frame
   store_floats(edit vertex, layout.normal, [normal.x, normal.y, normal.z])
   if layout.texture is some(texture) {
@@ -30,6 +84,10 @@ fn store_frame(edit vertex: [u8], layout: Layout, frame: Frame) {
 
 inline fn store_floats(edit bytes: [u8], at: Size, numbers: [F32]) {
   require at + 4 * numbers.size <= bytes.size
+
+  claim every other in 0..bytes.size {
+    at <= other < at + 4 * numbers.size or bytes[other] == (old bytes)[other]
+  }
 
   for k, number in numbers { bytes.store_le32(at + 4 * k, number.bits()) }
 }

@@ -3,7 +3,7 @@
 pub module
 
 import ./src/layout as layouts
-import ./src/mesh { Mesh }
+import ./src/mesh { Mesh, used_part }
 import ./src/plan { Plan }
 import ./src/problem as problems
 import ./src/smoothing { CreaseAngle }
@@ -53,8 +53,22 @@ export fn shade(
       }
   }
 
+  // A sound mesh is shaded if its copies fit, and otherwise the caller is told how many it needs.
+  claim if CreaseAngle.of(crease_degrees) is some(angle)
+      and used_part(old vertices, vertex_count, layout) returns used
+      and Mesh.read(used, layout, old indices) returns mesh {
+    needed = Plan.of(mesh, angle).split.vertex_count()
+    if needed * stride <= vertices.size {
+      succeeds and result == needed
+    } else {
+      fails :needs_capacity(needed)
+    }
+  } else {
+    fails and not fails :needs_capacity(_)
+  }
+
   angle = CreaseAngle.of(crease_degrees) else fail :bad_crease_angle
-  mesh = Mesh.read(vertices, vertex_count, layout, indices)
+  mesh = Mesh.read(used_part(vertices, vertex_count, layout), layout, indices)
   plan = Plan.of(mesh, angle)
   needed = plan.split.vertex_count()
   if needed > layout.capacity(vertices) { fail :needs_capacity(needed) }

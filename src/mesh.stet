@@ -14,18 +14,32 @@ pub type Mesh {
 }
   claim every index in @indices { index < @positions.size }
 
-pub fn Mesh.read(vertices: [u8], vertex_count: Int, layout: Layout, indices: [u32]) -> Mesh
-    fails Problem {
-  from indices
-  claim if succeeds {
-    layout.is_valid()
-      and result.positions.size == vertex_count
-      and result.indices == indices
-      and vertex_count * layout.stride <= vertices.size
-  }
+// Returns the buffer without its spare capacity. A mesh is read from this, so how much room there
+// is can't affect how much is needed.
+pub fn used_part(vertices: [u8], vertex_count: Int, layout: Layout) -> [u8] fails Problem {
+  from vertices
+  claim succeeds == (layout.is_valid() and 0 <= vertex_count * layout.stride <= vertices.size)
+  claim if succeeds { result == vertices[..vertex_count * layout.stride] }
 
   if not layout.is_valid() { fail :bad_layout }
   if not 0 <= vertex_count <= layout.capacity(vertices) { fail :bad_vertex_count }
+  vertices[..vertex_count * layout.stride]
+}
+
+pub fn Mesh.read(vertices: [u8], layout: Layout, indices: [u32]) -> Mesh fails Problem {
+  from indices
+  require layout.is_valid()
+
+  spec count = vertices.size / layout.stride
+  claim if succeeds { result.positions.size == count and result.indices == indices }
+
+  // Every mesh that's well formed is accepted, and no other.
+  claim succeeds
+    == (indices.size % 3 == 0 and count + indices.size < 1 << 32 and every index in indices {
+      index < count and is_finite(vertices.chunk(index, layout.stride), layout)
+    })
+
+  vertex_count = layout.capacity(vertices)
   if indices.size % 3 != 0 { fail :partial_triangle }
   if not can_number(vertex_count, indices.size) { fail :too_large }
   if indices.find_where(index => index >= vertex_count) is some(at) { fail :bad_index(at) }
@@ -43,11 +57,20 @@ pub fn Mesh.read(vertices: [u8], vertex_count: Int, layout: Layout, indices: [u3
   }
 
   for vertex in indices {
-    is_finite = positions[vertex].is_finite() and (uvs.is_empty() or uvs[vertex].is_finite())
-    if not is_finite { fail :not_finite(vertex) }
+    has_finite_uv = uvs.is_empty() or uvs[vertex].is_finite()
+    if not (positions[vertex].is_finite() and has_finite_uv) { fail :not_finite(vertex) }
   }
 
   Mesh { indices, positions, uvs }
+}
+
+pub spec fn is_finite(vertex: [u8], layout: Layout) -> Bool {
+  load_vec3(vertex, layout.position).is_finite()
+    and if layout.texture is some(texture) {
+      load_vec2(vertex, texture.uv).is_finite()
+    } else {
+      true
+    }
 }
 
 // Whether 32-bit indices would be enough even if every corner needed a copy. The largest index is

@@ -11,13 +11,14 @@ test "positions and texture coordinates are unpacked" {
 
 test "buffers that don't agree with their description are refused" {
   bytes = square().bytes()
-  expect Mesh.read(bytes, 4, Layout { ..textured, stride: 0 }, []) fails :bad_layout
-  expect Mesh.read(bytes, each(-1, 5, Int.max_value()), textured, []) fails :bad_vertex_count
-  expect Mesh.read(bytes, 4, textured, [0, 1, 2, 3]) fails :partial_triangle
+  expect used_part(bytes, 4, Layout { ..textured, stride: 0 }) fails :bad_layout
+  expect used_part(bytes, each(-1, 5, Int.max_value()), textured) fails :bad_vertex_count
+  expect Mesh.read(bytes, textured, [0, 1, 2, 3]) fails :partial_triangle
 }
 
 test "an index can't point into the spare capacity" {
-  expect Mesh.read(square().bytes(spare: 1), 4, textured, [0, 4, 1]) fails :bad_index(1)
+  bytes = square().bytes(spare: 1)
+  expect Mesh.read(used_part(bytes, 4, textured), textured, [0, 4, 1]) fails :bad_index(1)
 }
 
 test "a number that isn't finite is refused only if it's used" {

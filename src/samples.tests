@@ -35,9 +35,7 @@ pub fn Model.bytes(self, spare: Size = 0) -> List<u8> {
   bytes
 }
 
-pub fn Model.mesh(self, layout: Layout = textured) -> Mesh {
-  Mesh.read(@bytes(), @vertices.size, layout, @indices)
-}
+pub fn Model.mesh(self, layout: Layout = textured) -> Mesh { Mesh.read(@bytes(), layout, @indices) }
 
 // A unit square that faces +z, whose texture coordinates are its x and y.
 pub fn square() -> Model {

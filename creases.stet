@@ -31,7 +31,7 @@ export fn shade(
   // A call that's refused changes nothing.
   claim if fails { vertices == old vertices and indices == old indices }
 
-  // Every corner keeps its place in the list, and its vertex's data, such as its exact position.
+  // Every corner keeps its place in the list, and its vertex's data.
   claim if succeeds {
     every corner in 0..indices.size {
       indices[corner] < result
@@ -40,6 +40,15 @@ export fn shade(
           (old vertices).chunk((old indices)[corner], stride),
           layout,
         )
+    }
+  }
+
+  // No layout that's accepted lets a normal or a tangent spoil a position.
+  spec position = Int(layout.position)
+  claim if succeeds {
+    every corner in 0..indices.size {
+      vertices.chunk(indices[corner], stride)[position..position + 12]
+        == (old vertices).chunk((old indices)[corner], stride)[position..position + 12]
     }
   }
 

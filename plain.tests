@@ -3,7 +3,7 @@
 
 import random
 import vectors { Vec2, Vec3, vec2, vec3 }
-import ./creases { shade }
+import ./creases { Layout, TextureLayout, shade }
 import ./shaded { Shaded, is_close, shaded }
 import ./src/samples { Model, stride, textured }
 
@@ -213,4 +213,27 @@ test "every corner gets a usable frame, whatever the numbers" (seed: u64, degree
     expect actual.normal(corner).dot(actual.tangent(corner)).abs() < 1e-6
     expect actual.handedness(corner).abs() == 1
   }
+}
+
+// The layouts are close to valid, and often are, so that the random bytes get read as floats.
+test "random buffers are shaded or refused, and never cause a panic" (seed: u64, degrees: Degrees) {
+  var rng = random.new(seed)
+  texture = TextureLayout { uv: u32(25 + rng.below(4)), tangent: u32(35 + rng.below(4)) }
+  layout = Layout {
+    stride: u32(53 + rng.below(8)),
+    position: u32(rng.below(3)),
+    normal: u32(13 + rng.below(3)),
+    texture: if rng.below(4) == 0 { none } else { texture },
+  }
+
+  before = List.filled_by(rng.below(1500), _ => u8(rng.below(256)))
+  indices_before = List.filled_by(3 * rng.below(8), _ => u32(rng.below(5)))
+
+  var bytes = copy before, indices = copy indices_before
+  count = shade(edit bytes, 4 + rng.below(4), layout, edit indices, F32(degrees)) catch _ {
+    expect bytes == before and indices == indices_before
+    return
+  }
+
+  expect indices.all(index => index < count)
 }

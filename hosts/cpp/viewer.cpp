@@ -1,0 +1,134 @@
+// A small viewer. It loads an OBJ file, and draws it twice into a PGM picture: on the left with
+// every edge smooth, and on the right with its creases.
+#include <algorithm>
+#include <array>
+#include <cmath>
+#include <fstream>
+#include <iostream>
+#include <sstream>
+
+#include "model.hpp"
+
+namespace {
+
+using Vec3 = std::array<float, 3>;
+
+constexpr int side = 400;  // The width and height of each view, in pixels.
+
+// Reads only positions and convex faces.
+Model load_obj(const char *path) {
+  std::ifstream file(path);
+  if (!file) throw std::runtime_error(std::string("can't open ") + path);
+
+  Model model;
+  for (std::string line, word; std::getline(file, line);) {
+    std::istringstream words(line.substr(0, line.find('#')));
+    if (!(words >> word)) continue;
+
+    if (word == "v") {
+      float *p = model.vertices.emplace_back().position;
+      if (!(words >> p[0] >> p[1] >> p[2])) throw std::runtime_error("bad vertex: " + line);
+    } else if (word == "f") {
+      std::vector<uint32_t> face;
+      while (words >> word) {
+        int number = std::stoi(word);  // It counts from 1, or back from the end if it's negative.
+        face.push_back(uint32_t(number < 0 ? int(model.vertices.size()) + number : number - 1));
+      }
+
+      for (size_t k = 2; k < face.size(); k++) model.indices.insert(model.indices.end(), {face[0], face[k - 1], face[k]});
+    }
+  }
+
+  return model;
+}
+
+// Turns a vector so that the model is seen from above and to one side.
+Vec3 to_view(const float *v) {
+  float x = 0.96f * v[0] + 0.28f * v[2], z = 0.96f * v[2] - 0.28f * v[0];
+  return {x, 0.866f * v[1] - 0.5f * z, 0.5f * v[1] + 0.866f * z};
+}
+
+// Returns each vertex's place in a view that the model nearly fills, and its nearness.
+std::vector<Vec3> project(const Model &model) {
+  std::vector<Vec3> points;
+  Vec3 low = {INFINITY, INFINITY, INFINITY}, high = {-INFINITY, -INFINITY, -INFINITY};
+  for (const Vertex &vertex : model.vertices) {
+    Vec3 p = points.emplace_back(to_view(vertex.position));
+    for (int k = 0; k < 3; k++) low[k] = std::min(low[k], p[k]), high[k] = std::max(high[k], p[k]);
+  }
+
+  float scale = 0.9f * side / std::max(high[0] - low[0], high[1] - low[1]);
+  for (Vec3 &p : points) {
+    p = {side / 2 + scale * (p[0] - (low[0] + high[0]) / 2), side / 2 - scale * (p[1] - (low[1] + high[1]) / 2), p[2]};
+  }
+
+  return points;
+}
+
+float twice_area(Vec3 a, Vec3 b, Vec3 c) { return (c[0] - a[0]) * (b[1] - a[1]) - (b[0] - a[0]) * (c[1] - a[1]); }
+
+uint8_t brightness(Vec3 normal) {
+  float lit = (-0.48f * normal[0] + 0.6f * normal[1] + 0.64f * normal[2]) / std::hypot(normal[0], normal[1], normal[2]);
+  return uint8_t(50 + 200 * std::max(0.0f, lit));
+}
+
+// Returns a gray level for each pixel.
+std::vector<uint8_t> draw(const Model &model) {
+  std::vector<uint8_t> pixels(side * side, 20);
+  std::vector<float> nearest(side * side, -INFINITY);
+  std::vector<Vec3> points = project(model);
+  for (size_t first = 0; first < model.indices.size(); first += 3) {
+    const uint32_t *triangle = &model.indices[first];
+    Vec3 a = points[triangle[0]], b = points[triangle[1]], c = points[triangle[2]];
+    float area = twice_area(a, b, c);
+    if (!(area > 0)) continue;
+
+    for (int y = int(std::min({a[1], b[1], c[1]})); y <= int(std::max({a[1], b[1], c[1]})); y++) {
+      for (int x = int(std::min({a[0], b[0], c[0]})); x <= int(std::max({a[0], b[0], c[0]})); x++) {
+        Vec3 p = {x + 0.5f, y + 0.5f, 0};
+        Vec3 weights = {twice_area(p, b, c) / area, twice_area(a, p, c) / area, twice_area(a, b, p) / area};
+        float nearness = weights[0] * a[2] + weights[1] * b[2] + weights[2] * c[2];
+        if (std::ranges::min(weights) < -1e-5f || nearness <= nearest.at(y * side + x)) continue;
+
+        float normal[3] = {};
+        for (int corner = 0; corner < 3; corner++) {
+          for (int k = 0; k < 3; k++) normal[k] += weights[corner] * model.vertices[triangle[corner]].normal[k];
+        }
+
+        nearest[y * side + x] = nearness;
+        pixels[y * side + x] = brightness(to_view(normal));
+      }
+    }
+  }
+
+  return pixels;
+}
+
+void save_side_by_side(const char *path, const std::vector<uint8_t> &left, const std::vector<uint8_t> &right) {
+  std::ofstream file(path, std::ios::binary);
+  file << "P5\n" << 2 * side << ' ' << side << "\n255\n";
+  for (int y = 0; y < side; y++) {
+    for (auto *view : {&left, &right}) file.write(reinterpret_cast<const char *>(&(*view)[y * side]), side);
+  }
+
+  if (!file.flush()) throw std::runtime_error(std::string("can't write ") + path);
+}
+
+}  // namespace
+
+int main(int argc, char **argv) try {
+  if (argc != 4) {
+    std::cerr << "usage: viewer MODEL.obj CREASE_DEGREES PICTURE.pgm\n";
+    return 2;
+  }
+
+  Model creased = load_obj(argv[1]), melted = creased;
+  size_t loaded = creased.vertices.size();
+  shade(melted, 180);
+  shade(creased, std::stof(argv[2]));
+  save_side_by_side(argv[3], draw(melted), draw(creased));
+  std::cout << loaded << " vertices became " << creased.vertices.size() << "\n";
+} catch (const std::exception &error) {
+  std::cerr << "viewer: " << error.what() << "\n";
+  return 1;
+}

@@ -58,22 +58,16 @@ pub fn Split.separate(edit self, group_of_corner: [u32]) {
   var keepers = List.filled(@sources.size, no_group), copies = Map<(u32, u32), u32>()
   spec var keys = List<(u32, u32)>()
   for corner, group in group_of_corner {
-    invariant @own_count == before.own_count and @indices.size == before.indices.size
     invariant keepers.size == before.sources.size and @sources.size == keepers.size + keys.size
-    invariant every vertex in 0..keepers.size { @sources[vertex] == before.sources[vertex] }
-    invariant every source in @sources { source < @own_count }
-    invariant every index in @indices { index < @sources.size }
-    invariant every other in 0..@indices.size {
-      @sources[@indices[other]] == before.source_of(other)
-    }
 
-    invariant every later in corner..@indices.size { @indices[later] == before.indices[later] }
+    // Each copy was made for one vertex and group, which `keys` remembers.
     invariant every key, added in copies {
       key.0 < keepers.size <= added < @sources.size
         and @sources[added] == @sources[key.0]
         and keys[added - keepers.size] == key
     }
 
+    // A corner that's done is on its group's version of its vertex.
     invariant every done in 0..corner {
       if group_of_corner[done] != no_group {
         keepers[before.indices[done]] != no_group

@@ -29,6 +29,7 @@ pub fn append_copies(edit vertices: [u8], split: Split, stride: u32) {
 
   sources = split.sources
   for vertex in split.own_count..sources.size {
+    // Each vertex so far matches its source, since the caller's own are never overwritten.
     invariant every done in 0..vertex {
       vertices.chunk(done, stride) == (old vertices).chunk(sources[done], stride)
     }

@@ -1,4 +1,3 @@
-import arrays
 import vectors { Vec3, vec3 }
 import ./shaded { is_close, shaded }
 import ./src/samples { Model, column, cube, mirrored_tiles, square, stride, textured, untextured }
@@ -15,7 +14,9 @@ const axes: List<Vec3<F64>> = [
 test "a cube gets flat faces at any scale, and its copies keep their colors" {
   scale = each(F32(1), 1e-44, 3e38)
   var model = cube()
-  for edit vertex in model.vertices { vertex = arrays.map(vertex, number => number * scale) }
+  for edit vertex in model.vertices {
+    for edit number in vertex { number *= scale }
+  }
 
   box = shaded(model, 30)
   expect box.vertex_count == 24

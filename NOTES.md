@@ -20,3 +20,24 @@
 6. Every corner gets a unit normal, and a unit tangent at right angles to it, however bad its
    triangle is. I never get a NaN.
 7. A broken model is refused with a reason, and never crashes my viewer.
+
+## Other rules
+- Positions are the same only if they're exactly equal, with 0 equal to -0.
+- An edge stays smooth up to 0.01 degrees past the crease angle, so that rounding doesn't make only
+  some of a regular shape's edges sharp.
+- Faces aren't joined if they only touch at a point, or if they're wound against each other.
+- Each face counts toward a normal or a tangent by the angle of its corner. If the faces cancel out,
+  the first of them decides.
+- Faces share a tangent across a smooth edge if both or neither are mirrored, and their texture
+  coordinates agree at both of its ends.
+- The first triangle to use a vertex keeps it, unless that has no area in space or in the texture.
+  Copies for creases come before copies for seams, each in the order of the indices. Vertices are
+  never merged or removed.
+- A vertex that no triangle uses is left alone, and may hold anything.
+- A triangle with no area joins nothing, and keeps its indices. A vertex that only such triangles use
+  gets the normal (0, 0, 1).
+- A triangle with no area in the texture joins no tangents, and needs no copy for one. A vertex that
+  only such triangles use gets some tangent at right angles to its normal, with a w of 1.
+- A position or texture coordinate that's infinite or NaN is refused, if a triangle uses it.
+- A layout is refused if a field sticks out of the vertex, or the normal or tangent overlaps a field.
+- Shading a mesh again at the same angle changes nothing.

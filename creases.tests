@@ -1,15 +1,8 @@
 import vectors { Vec3, vec3 }
 import ./shaded { is_close, shaded }
-import ./src/samples { Model, column, cube, mirrored_tiles, square, stride, textured, untextured }
-
-const axes: List<Vec3<F64>> = [
-  vec3(-1, 0, 0),
-  vec3(1, 0, 0),
-  vec3(0, -1, 0),
-  vec3(0, 1, 0),
-  vec3(0, 0, -1),
-  vec3(0, 0, 1),
-]
+import ./src/samples {
+  Model, column, cube, cube_normals, mirrored_tiles, square, stride, textured, untextured,
+}
 
 test "a cube gets flat faces at any scale, and its copies keep their colors" {
   scale = each(F32(1), 1e-44, 3e38)
@@ -21,7 +14,7 @@ test "a cube gets flat faces at any scale, and its copies keep their colors" {
   box = shaded(model, 30)
   expect box.vertex_count == 24
   for corner, source in model.indices {
-    expect box.normal(corner) == axes[corner / 6]
+    expect box.normal(corner) == cube_normals[corner / 6]
     expect box.color(corner) == source
   }
 }
@@ -67,7 +60,7 @@ test "a triangle with no area uses its neighbors' vertices" {
   model.indices = [0, 0, 7] + model.indices
   box = shaded(model, 30)
   expect box.vertex_count == 24 and box.indices[..3] == [0, 0, 7]
-  expect box.normal(0) == axes[0]
+  expect box.normal(0) == cube_normals[0]
 }
 
 test "a vertex that's only in triangles with no area still gets a unit normal" {

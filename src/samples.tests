@@ -1,6 +1,7 @@
 // Models for the tests, and the buffers that a viewer would keep them in.
 
 import math { tau }
+import vectors { Vec3, vec3 }
 import ./layout { Layout, TextureLayout }
 import ./mesh { Mesh }
 
@@ -69,6 +70,16 @@ pub fn cube() -> Model {
     indices: quads.flat_map(([a, b, c, d]) => [a, b, c, a, c, d]),
   }
 }
+
+// Which way each side of the cube faces, in the order of its triangles.
+pub const cube_normals: List<Vec3<F64>> = [
+  vec3(-1, 0, 0),
+  vec3(1, 0, 0),
+  vec3(0, -1, 0),
+  vec3(0, 1, 0),
+  vec3(0, 0, -1),
+  vec3(0, 0, 1),
+]
 
 fn sign(bit: Int) -> F32 {
   if bit == 0 { -1 } else { 1 }

@@ -1,0 +1,116 @@
+// Tests thin triangles: those whose corners are in a line, and those that are still real faces.
+
+import vectors { Vec3, vec3 }
+import ./creases { shade }
+import ./shaded { is_close, shaded }
+import ./src/samples { Model, cube, cube_normals, textured, untextured }
+
+// A flat plate on a slope. Vertex 2 is partway from 0 to 1.
+fn plate() -> Model {
+  Model {
+    vertices: [
+      [0, 0, 0, 0, 0],
+      [0.6, 0.64, 0.48, 1, 0],
+      [0.42, 0.448, 0.336, 0.7, 0],
+      [-0.5, 0.8, 0.6, 0.5, 1],
+      [1.1, -0.16, -0.12, 0.5, -1],
+    ],
+    indices: [0, 2, 3, 2, 1, 3, 0, 1, 2, 1, 0, 4],
+  }
+}
+
+test "a sloping plate is flat beside a triangle whose corners are in a line" {
+  layout = each(untextured, textured)
+  actual = shaded(plate(), 30, layout)
+  for corner in 0..12 {
+    expect is_close(actual.normal(corner), vec3(0, -0.6, 0.8))
+    if layout == textured {
+      expect is_close(actual.tangent(corner), vec3(0.6, 0.64, 0.48))
+      expect actual.handedness(corner) == 1
+    }
+  }
+
+  expect actual.vertex_count == 7 and actual.indices == [0, 2, 3, 2, 1, 3, 0, 1, 2, 5, 6, 4]
+}
+
+test "the plate asks for 7 vertices if it has room for 6" {
+  var bytes = plate().bytes(spare: 1), indices = plate().indices
+  expect shade(edit bytes, 5, each(untextured, textured), edit indices, 30) fails :needs_capacity(7)
+  expect bytes == plate().bytes(spare: 1) and indices == plate().indices
+}
+
+// The triangles of a turned box, with their sides' normals. Vertex 8 is partway from 6 to 7.
+const box_triangles: List<([u32; 3], Vec3<F64>?)> = [
+  ([0, 4, 6], vec3(-0.6, -0.64, -0.48)),
+  ([0, 6, 2], vec3(-0.6, -0.64, -0.48)),
+  ([1, 3, 7], vec3(0.6, 0.64, 0.48)),
+  ([1, 7, 5], vec3(0.6, 0.64, 0.48)),
+  ([0, 1, 5], vec3(0.8, -0.48, -0.36)),
+  ([0, 5, 4], vec3(0.8, -0.48, -0.36)),
+  ([6, 8, 7], none),
+  ([6, 7, 3], vec3(-0.8, 0.48, 0.36)),
+  ([6, 3, 2], vec3(-0.8, 0.48, 0.36)),
+  ([0, 2, 3], vec3(0, 0.6, -0.8)),
+  ([0, 3, 1], vec3(0, 0.6, -0.8)),
+  ([4, 5, 7], vec3(0, -0.6, 0.8)),
+  ([4, 7, 8], vec3(0, -0.6, 0.8)),
+  ([4, 8, 6], vec3(0, -0.6, 0.8)),
+]
+
+const box_points: List<Vec3<F32>> = [
+  vec3(0.2, -0.52, -1.64),
+  vec3(1.4, 0.76, -0.68),
+  vec3(-1.4, 0.44, -0.92),
+  vec3(-0.2, 1.72, 0.04),
+  vec3(0.2, -1.72, -0.04),
+  vec3(1.4, -0.44, 0.92),
+  vec3(-1.4, -0.76, 0.68),
+  vec3(-0.2, 0.52, 1.64),
+]
+
+test "a turned box with a point on an edge has flat sides, at any scale" {
+  (partway, degrees) =
+    each((vec3(F32(-1.16), -0.504, 0.872), F32(30)), (vec3(F32(-1.04), -0.376, 0.968), F32(60)))
+  scale = each(F32(1), 1024, 1.0 / 1024)
+  model = Model {
+    vertices: (box_points + [partway]).map(p => [p.x * scale, p.y * scale, p.z * scale, 0, 0]),
+    indices: box_triangles.flat_map((([a, b, c], _)) => [a, b, c]),
+  }
+
+  box = shaded(model, degrees, untextured)
+  for triangle, (indices, side) in box_triangles {
+    match side {
+      some(normal) => for k in 0..3 { expect is_close(box.normal(3 * triangle + k), normal) }
+      none => expect box.indices.chunk(triangle, 3) == indices
+    }
+  }
+
+  expect box.vertex_count == 25
+}
+
+test "a triangle has no area once any of its angles is over 179.99 degrees" {
+  // These heights make angles of 179.9885 and 179.9908 degrees.
+  (height, normal) = each((F32(0.0001), vec3(0.0, -1, 0)), (F32(0.00008), vec3(0.0, 0, 1)))
+  first = u32(each(0..3))
+  model = Model {
+    vertices: [[-1, 0, 0, 0, 0], [1, 0, 0, 0, 0], [0, 0, height, 0, 0]],
+    indices: [first, (first + 1) % 3, (first + 2) % 3],
+  }
+
+  expect shaded(model, 30, untextured).normal(each(0..3)) == normal
+}
+
+test "a long thin bar and a small box far away have six flat sides" {
+  (low, high) =
+    each(([F32(0), 0, 0], [F32(10_000), 0.01, 0.01]), ([F32(1_000_000); 3], [F32(1_000_001); 3]))
+  var model = cube()
+  for edit vertex in model.vertices {
+    for axis in 0..3 {
+      vertex[axis] = if vertex[axis] < 0 { low[axis] } else { high[axis] }
+    }
+  }
+
+  box = shaded(model, 30, untextured)
+  expect box.vertex_count == 24
+  for corner in 0..36 { expect box.normal(corner) == cube_normals[corner / 6] }
+}

@@ -29,7 +29,11 @@ fn Corner.uv_edge(self, to: Size) -> Vec2<F64> { @uvs[to] - @uvs[0] }
 
 fn Corner.normal(self) -> Vec3<F64> { @edge(1).cross(@edge(2)).normalize_or_zero() }
 
-fn Corner.has_area(self) -> Bool { @normal() != Vec3.zero() }
+fn Corner.has_area(self) -> Bool {
+  [a, b, c] = @points
+  angles = [angle_between(b - a, c - a), angle_between(a - b, c - b), angle_between(a - c, b - c)]
+  @normal() != Vec3.zero() and not angles.any(angle => angle.to_degrees() > 179.99)
+}
 
 fn Corner.uv_area(self) -> F64 { @uv_edge(1).cross(@uv_edge(2)) }
 
@@ -42,8 +46,10 @@ fn Corner.tangent(self) -> Vec3<F64> {
   ((@edge(1) * @uv_edge(2).y - @edge(2) * @uv_edge(1).y) / @uv_area()).normalize_or_zero()
 }
 
+// This is accurate near 0 and 180 degrees too, where acos isn't.
 fn angle_between(a: Vec3<F64>, b: Vec3<F64>) -> F64 {
-  (a.dot(b) / a.length() / b.length()).clamp(-1, 1).acos()
+  (from, to) = (a.normalize_or_zero(), b.normalize_or_zero())
+  2 * (from - to).length().atan2((from + to).length())
 }
 
 // Whether a's triangle leaves their point by a smooth edge that b's arrives by.
@@ -102,6 +108,23 @@ fn tangle(seed: u64) -> Model {
   Model { vertices, indices: List.filled_by(3 * rng.below(20), _ => u32(rng.below(vertices.size))) }
 }
 
+// A tangle with points partway along some lines, and a thin triangle at each that has neighbors on
+// all three sides. Each point misses its line by up to `miss`.
+fn splintered(seed: u64, miss: F32) -> Model {
+  var model = tangle(seed), rng = random.new(~seed)
+  count = model.vertices.size
+  for _ in 0..1 + rng.below(3) {
+    [a, b, c, d] = List.filled_by(4, _ => u32(rng.below(count))) else panic("there are four")
+    partway = model.add_between(a, b, F32(1 + rng.below(3)) / 4)
+    model.vertices[partway][rng.below(3)] += miss * F32(rng.below(9)) / 8
+    for corners in [[a, b, partway], [a, partway, c], [partway, b, c], [b, a, d]] {
+      model.scatter(corners, edit rng)
+    }
+  }
+
+  model
+}
+
 // Many triangles on one edge, at random angles and wound either way.
 fn book(seed: u64) -> Model {
   var rng = random.new(seed)
@@ -119,7 +142,15 @@ fn book(seed: u64) -> Model {
 type Degrees = u8 where it <= 180
 
 test "normals, tangents and copies agree with the plain version" (seed: u64, degrees: Degrees) {
-  model = each(tangle(seed), book(seed))
+  // The splinters fall on both sides of the limit for a triangle in a line.
+  expect_agreement(each(tangle(seed), book(seed), splintered(seed, miss: 0.0002)), degrees)
+}
+
+test "they agree where a thin corner decides between two faces that nearly cancel" {
+  expect_agreement(splintered(12297, miss: 0.0002), 132)
+}
+
+fn expect_agreement(model: Model, degrees: Degrees) {
   corners = corners_of(model)
   actual = shaded(model, F32(degrees))
 
@@ -151,6 +182,37 @@ test "normals, tangents and copies agree with the plain version" (seed: u64, deg
   versions = patches.size + fans.size - mapped_fans.size
   originals = Set.of(fans.map(((vertex, _)) => vertex)).size
   expect actual.vertex_count == model.vertices.size + versions - originals
+}
+
+// Which corners are in a line is settled on the grid, where it's exact and needs no limit.
+test "triangles in a line change nothing for the rest, however a model is turned" (
+  seed: u64,
+  degrees: Degrees,
+) {
+  on_grid = splintered(seed, miss: 0)
+  is_seen = corners_of(on_grid).map(corner => corner.normal() != Vec3.zero())
+  model = on_grid.turned(seed)
+  var seen = Model { ..model, indices: [] }
+  for corner, index in model.indices {
+    if is_seen[corner] { seen.indices.push(index) }
+  }
+
+  actual = shaded(model, F32(degrees))
+  expected = shaded(seen, F32(degrees))
+  var seen_corner = 0
+  for corner, index in model.indices {
+    if is_seen[corner] {
+      expect actual.vertex_at(corner) == expected.vertex_at(seen_corner)
+      expect actual.indices[corner] == expected.indices[seen_corner]
+      seen_corner += 1
+    } else {
+      expect actual.indices[corner] == index
+      expect actual.position(corner) == point(model.vertices[index])
+      if not seen.indices.has(index) { expect actual.normal(corner) == vec3(0, 0, 1) }
+    }
+  }
+
+  expect actual.vertex_count == expected.vertex_count
 }
 
 test "only normals, tangents and copies are written" (seed: u64, degrees: Degrees) {

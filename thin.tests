@@ -1,6 +1,7 @@
 // Tests thin triangles: those whose corners are in a line, and those that are still real faces.
 
-import vectors { Vec3, vec3 }
+import random
+import vectors { Vec3, vec2, vec3 }
 import ./creases { shade }
 import ./shaded { is_close, shaded }
 import ./src/samples { Model, cube, cube_normals, textured, untextured }
@@ -88,6 +89,33 @@ test "a turned box with a point on an edge has flat sides, at any scale" {
   expect box.vertex_count == 25
 }
 
+type BelowSquare = u8 where it < 90
+
+test "a box with a point on any edge has flat sides, however it's turned" (
+  seed: u64,
+  degrees: BelowSquare,
+) {
+  var rng = random.new(~seed), model = cube()
+  cut = 3 * rng.below(12)
+  first = rng.below(3)
+  [a, b, c] = [0, 1, 2].map(k => model.indices[cut + (first + k) % 3]) else panic("there are three")
+  partway = model.add_between(a, b, F32(0.1 + 0.8 * rng.float()))
+  model.indices.remove_range(cut, cut + 3)
+  for corners in [[a, partway, c], [partway, b, c], [a, b, partway]] {
+    model.scatter(corners, edit rng)
+  }
+
+  box = shaded(model.turned(seed), F32(degrees), untextured)
+  for triangle in 0..14 {
+    corners = model.indices.chunk(triangle, 3)
+    if [a, b, partway].all(vertex => corners.has(vertex)) { continue }
+
+    [p, q, r] = [0, 1, 2].map(k => box.position(3 * triangle + k)) else panic("there are three")
+    flat = (q - p).cross(r - p).normalize_or_zero()
+    for k in 0..3 { expect (box.normal(3 * triangle + k) - flat).length() < 1e-5 }
+  }
+}
+
 test "a triangle has no area once any of its angles is over 179.99 degrees" {
   // These heights make angles of 179.9885 and 179.9908 degrees.
   (height, normal) = each((F32(0.0001), vec3(0.0, -1, 0)), (F32(0.00008), vec3(0.0, 0, 1)))
@@ -98,6 +126,21 @@ test "a triangle has no area once any of its angles is over 179.99 degrees" {
   }
 
   expect shaded(model, 30, untextured).normal(each(0..3)) == normal
+}
+
+test "the limit is the same however a triangle is turned, and however long its sides are" (
+  seed: u64,
+) {
+  var rng = random.new(~seed)
+  [one, other] = List.filled_by(2, _ => 10.0.pow(30 * rng.float() - 15)) else panic("there are two")
+  degrees = each(179.9899, 179.9901)
+  tip = vec2(degrees.to_radians().cos(), degrees.to_radians().sin()) * other
+  vertices: List<[F32; 5]> = [[0; 5], [F32(one), 0, 0, 0, 0], [F32(tip.x), F32(tip.y), 0, 0, 0]]
+
+  // A real face's normal is worked out from its first corner, which is too coarse at a far tip.
+  first = u32(if degrees > 179.99 or 1e-8 < one / other < 1e8 { each(0..3) } else { 0 })
+  model = Model { vertices, indices: [first, (first + 1) % 3, (first + 2) % 3] }.turned(seed)
+  expect (shaded(model, 30, untextured).normal(0) == vec3(0, 0, 1)) == (degrees > 179.99)
 }
 
 test "a long thin bar and a small box far away have six flat sides" {

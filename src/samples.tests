@@ -1,7 +1,8 @@
 // Models for the tests, and the buffers that a viewer would keep them in.
 
 import math { tau }
-import vectors { Vec3, vec3 }
+import random
+import vectors { Vec3, vec2, vec3 }
 import ./layout { Layout, TextureLayout }
 import ./mesh { Mesh }
 
@@ -52,6 +53,38 @@ pub fn Model.unshared(self) -> Model {
     vertices: @indices.map(index => @vertices[index]),
     indices: List.filled_by(@indices.size, corner => u32(corner)),
   }
+}
+
+// The model turned at random about the origin, with its positions rounded as an importer's are.
+pub fn Model.turned(self, seed: u64) -> Model {
+  var rng = random.new(seed)
+  spins = List.filled_by(3, _ => tau * rng.float()).map(angle => vec2(angle.cos(), angle.sin()))
+  vertices: List<[F32; 5]> = @vertices.map(([x, y, z, u, v]) => {
+    var point = vec3(x, y, z).to_f64()
+    for spin in spins {
+      spun = point.xy().rotate(spin)
+      point = vec3(spun.y, point.z, spun.x)
+    }
+
+    [F32(point.x), F32(point.y), F32(point.z), u, v]
+  })
+
+  Model { vertices, indices: @indices }
+}
+
+// Adds a vertex that's a share of the way from one to another, and returns its number.
+pub fn Model.add_between(edit self, from: u32, to: u32, share: F32) -> u32 {
+  var vertex = @vertices[from]
+  for k, edit number in vertex { number += (@vertices[to][k] - number) * share }
+  @vertices.push(vertex)
+  u32(@vertices.size - 1)
+}
+
+// Puts a triangle at a random place in the list, with any of its corners first.
+pub fn Model.scatter(edit self, corners: [u32; 3], edit rng: random.Rng) {
+  at = 3 * rng.below(@indices.size / 3 + 1)
+  first = rng.below(3)
+  for k in 0..3 { @indices.insert(at + k, corners[(first + k) % 3]) }
 }
 
 // A cube around the origin, with a vertex for each of its eight points. A vertex's bits say which

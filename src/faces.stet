@@ -4,6 +4,13 @@
 import vectors { Vec3 }
 import ./mesh { Mesh }
 
+// Rounding leaves corners that were in a line with a tiny area, which may face any way. So a
+// triangle with an angle of more than this counts as having none.
+const widest_degrees = 179.99
+
+// At that angle, a side leaves the line of the one before it with this slope.
+const straight_slope = (180 - widest_degrees).to_radians().tan()
+
 // How a texture looks from a face's front. A face is unmapped if it has no area, either in space or
 // in the texture.
 pub type Mapping = upright | mirrored | unmapped
@@ -18,7 +25,7 @@ pub data Face {
 pub fn faces_of(mesh: Mesh) -> List<Face> {
   List.filled_by(mesh.triangle_count(), triangle => {
     [a, b, c] = mesh.triangle(triangle)
-    match (b - a).cross(c - a).normalize() {
+    match normal_of(a, b, c) {
       some(normal) => Face { normal, mapping: mapping_of(mesh, triangle) }
       none => Face { normal: Vec3.zero(), mapping: :unmapped }
     }
@@ -26,6 +33,22 @@ pub fn faces_of(mesh: Mesh) -> List<Face> {
 }
 
 pub fn Face.has_area(self) -> Bool { @normal != Vec3.zero() }
+
+// Returns none if the triangle has no area.
+fn normal_of(a: Vec3<F64>, b: Vec3<F64>, c: Vec3<F64>) -> Vec3<F64>? {
+  if runs_straight(b - a, c - b) or runs_straight(c - b, a - c) or runs_straight(a - c, b - a) {
+    return none
+  }
+
+  (b - a).cross(c - a).normalize()
+}
+
+// Whether the angle between a side and the next is over the limit. Each corner is judged by its own
+// two sides, since the area as seen from a far tip can be mostly rounding error.
+fn runs_straight(side: Vec3<F64>, next: Vec3<F64>) -> Bool {
+  run = side.dot(next)
+  run > 0 and side.cross(next).length() < straight_slope * run
+}
 
 fn mapping_of(mesh: Mesh, triangle: Size) -> Mapping {
   if not mesh.has_texture() { return :unmapped }

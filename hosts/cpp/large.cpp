@@ -51,16 +51,21 @@ Model shuffled(Model model) {
 }
 
 // Every triangle is on one edge, like the pages of a book. They're all wound the same way, so none
-// is joined to another.
-Model book(uint32_t pages) {
+// is joined to another. Each page is wider than the last, or else leans further along the spine.
+Model book(uint32_t pages, bool is_leaning) {
   Model model = {{vertex_at(0, 0, 0, 0, 0), vertex_at(0, 0, 1, 0, 1)}, {}};
   for (uint32_t page = 0; page < pages; page++) {
-    model.vertices.push_back(vertex_at(std::cos(page), std::sin(page), page, 1, 0));
+    double width = is_leaning ? 1 : page + 1;
+    model.vertices.push_back(vertex_at(width * std::cos(page), width * std::sin(page), is_leaning ? page : 0, 1, 0));
     model.indices.insert(model.indices.end(), {0, 1, page + 2});
   }
 
   return model;
 }
+
+// A leaning page has an angle of 180 degrees less atan(1 / (page - 1)). That's over 179.99 after
+// this many, so the rest have no area.
+constexpr uint32_t seen_leaning_pages = 5731;
 
 // Every triangle is on one vertex, in the middle of a flat disc.
 Model disc(uint32_t slices) {
@@ -105,7 +110,8 @@ int main(int argc, char **argv) {
   is_right &= run("creased", grid(side, true), size_t(side - 1) * (side + 1));
   is_right &= run("unshared", unshared(grid(side, false)), 0);
   is_right &= run("shuffled", shuffled(grid(side, false)), 0);
-  is_right &= run("book", book(triangles), 2 * size_t(triangles - 1));
+  is_right &= run("book", book(triangles, false), 2 * size_t(triangles - 1));
+  is_right &= run("leaning", book(triangles, true), 2 * size_t(std::min(triangles, seen_leaning_pages) - 1));
   is_right &= run("disc", disc(triangles), 0);
   return is_right ? 0 : 1;
 }

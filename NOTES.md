@@ -1,14 +1,5 @@
 # Notes
 
-## Open questions about the spec
-- **Are faces joined by their indices or by their positions?** By position. Importers repeat a vertex
-  at every texture seam, and going by index would leave a line in the lighting there. So a crease
-  can't be forced by repeating vertices: only the angle makes one.
-- **How sharp is too sharp?** The caller gives the angle. Faces that meet at exactly that angle are
-  smooth.
-- **What if more than two faces share an edge?** Each pair is judged by itself, so both sides of a
-  two-sided sheet stay smooth.
-
 ## Rules that must always hold
 1. My model keeps its shape. Every triangle keeps its order and its exact corner positions, and each
    corner keeps the rest of my data too, such as its color.
@@ -22,9 +13,15 @@
 7. A broken model is refused with a reason, and never crashes my viewer.
 
 ## Other rules
+- Faces are joined by their positions, and not by their indices. Importers repeat a vertex at every
+  texture seam, and going by index would leave a line in the lighting there. So a crease can't be
+  forced by repeating vertices: only the angle makes one.
 - Positions are the same only if they're exactly equal, with 0 equal to -0.
-- An edge stays smooth up to 0.01 degrees past the crease angle, so that rounding doesn't make only
-  some of a regular shape's edges sharp.
+- The caller gives the crease angle, and faces that meet at exactly that angle are smooth. An edge
+  stays smooth up to 0.01 degrees past it, so that rounding doesn't make only some of a regular
+  shape's edges sharp.
+- If more than two faces share an edge, each pair is judged by itself, so both sides of a two-sided
+  sheet stay smooth.
 - Faces aren't joined if they only touch at a point, or if they're wound against each other.
 - Each face counts toward a normal or a tangent by the angle of its corner. If the faces cancel out,
   the first of them decides.

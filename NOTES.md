@@ -1,5 +1,10 @@
 # Notes
 
+## Open questions about the spec
+- **Should the limit of 179.99 degrees apply in the texture too?** It doesn't. A triangle has no area
+  in the texture only if that's exactly zero, so texture coordinates that were in a line until they
+  were rounded still give a tangent, and may count as mirrored.
+
 ## Rules that must always hold
 1. My model keeps its shape. Every triangle keeps its order and its exact corner positions, and each
    corner keeps the rest of my data too, such as its color.
@@ -11,6 +16,9 @@
 6. Every corner gets a unit normal, and a unit tangent at right angles to it, however bad its
    triangle is. I never get a NaN.
 7. A broken model is refused with a reason, and never crashes my viewer.
+8. A triangle whose corners are in a line, which means that it has an angle of more than 179.99
+   degrees, never bends another face's normal or tangent, never joins two faces, and never needs a
+   copy. It keeps its place, its indices and its exact corner positions.
 
 ## Other rules
 - Faces are joined by their positions, and not by their indices. Importers repeat a vertex at every

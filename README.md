@@ -45,6 +45,10 @@ int main() {
   vertices as there are indices is always enough. `creases_describe` puts any failure into words.
 - Indices are 32 bits, and a triangle's run counterclockwise from its front.
 - An edge is sharp if its faces' normals differ by more than the crease angle, from 0 to 180 degrees.
+- A triangle with an angle of more than 179.99 degrees has its corners in a line, and counts as having
+  no area. It keeps its indices, and has no effect on other faces. A long thin triangle with no such
+  angle is a real face. Coordinates that were rounded coarsely can move a point too far off its line
+  for this limit, and so can still leave a dent.
 - A tangent points the way that u grows, and v grows toward `w * cross(normal, tangent)`. They aren't
   MikkTSpace's, so a normal map that was baked for those may look slightly different. For normals
   alone, write `.texture = {}`.
@@ -69,6 +73,8 @@ For every call that returns:
 ## What's only tested
 - Which faces are joined, and so which copies are made, and the values of the normals and tangents.
   These are compared with a plain version in [plain.tests](plain.tests), on random tangled meshes.
+- Which triangles count as having no area, and that they keep their indices and change nothing for
+  the other faces, however a model is turned.
 - That every corner gets a unit normal, and a unit tangent at right angles to it.
 - Which layouts and angles are accepted.
 - That no input causes a panic. The library's own indexing is checked as it runs.

@@ -39,9 +39,9 @@
   the first of them decides.
 - Faces share a tangent across a smooth edge if both or neither are mirrored, and their texture
   coordinates agree at both of its ends.
-- The first triangle to use a vertex keeps it, unless that has no area in space or in the texture.
-  Copies for creases come before copies for seams, each in the order of the indices. Vertices are
-  never merged or removed.
+- Of the triangles that have an area, the first to use a vertex keeps it. The vertex's tangent is that
+  of the first triangle on it that has an area in the texture too. Copies for creases come before
+  copies for seams, each in the order of the indices. Vertices are never merged or removed.
 - A vertex that no triangle uses is left alone, and may hold anything.
 - A triangle with no area joins nothing, and keeps its indices. A vertex that only such triangles use
   gets the normal (0, 0, 1).

@@ -108,6 +108,31 @@ test "each of four mirrored tiles gets its own tangent" {
   }
 }
 
+test "copies for creases come before copies for seams, even if the seam's triangle is first" {
+  // The second triangle mirrors the first across x = 0, and the third is folded up along y = 0.
+  model = Model {
+    vertices: [
+      [0, 0, 0, 0, 0],
+      [1, 0, 0, 1, 0],
+      [0, 1, 0, 0, 1],
+      [-1, 0, 0, 1, 0],
+      [0, 0, 1, 0, -1],
+    ],
+    indices: [0, 1, 2, 0, 2, 3, 1, 0, 4],
+  }
+
+  expect shaded(model, 30).indices == [0, 1, 2, 7, 8, 3, 5, 6, 4]
+}
+
+test "a first triangle keeps its vertices even if it has no area in the texture" {
+  model = Model {
+    vertices: [[0, 0, 0, 0, 0], [1, 0, 0, 1, 0], [0, 1, 0, 1, 0], [0, 0, 1, 0, 1]],
+    indices: [0, 1, 2, 1, 0, 3],
+  }
+
+  expect shaded(model, 30).indices == [0, 1, 2, 4, 5, 3]
+}
+
 test "a mirrored seam doesn't show in the normals" {
   ridge = shaded(mirrored_tiles(bulge: 0.1), 30)
   for corner in 0..24 {

@@ -90,6 +90,24 @@ fn average(corners: [Corner], group: [Int], direction: fn(Corner) -> Vec3<F64>) 
   if sum.length() > 1e-6 { sum.normalize() } else { none }
 }
 
+// Returns the indices once each group has a vertex of its own. The first group to use a vertex
+// keeps it, and the copies are numbered from `count`, in the order of their first corners.
+fn with_copies(indices: [u32], groups: [Int?], edit count: Int) -> List<u32> {
+  var changed = copy indices
+  for corner, group in groups {
+    users = List
+      .filled_by(corner + 1, other => other)
+      .filter(other => indices[other] == indices[corner] and groups[other] is not none)
+    if group is none or groups[users[0]] == group { continue }
+
+    first = users.first_where(other => groups[other] == group) else panic("the corner is one")
+    changed[corner] = if first < corner { changed[first] } else { u32(count) }
+    if first == corner { count += 1 }
+  }
+
+  changed
+}
+
 // Random triangles on a few points of a small grid, so that many share an edge, lie in one plane or
 // have no area. Several vertices may be at one point, with the same texture coordinates or others.
 fn tangle(seed: u64) -> Model {
@@ -154,6 +172,9 @@ fn expect_agreement(model: Model, degrees: Degrees) {
   corners = corners_of(model)
   actual = shaded(model, F32(degrees))
 
+  // Each corner's fan and patch, by the first corner in it.
+  var fan_of = List<Int?>.filled(corners.size, none), patch_of = copy fan_of
+
   // Each vertex needs a version for each patch, and for each fan that it has no patch in.
   var fans = Set<(u32, Int)>(), mapped_fans = Set<(u32, Int)>(), patches = Set<(u32, Int)>()
   for number, corner in corners {
@@ -164,6 +185,7 @@ fn expect_agreement(model: Model, degrees: Degrees) {
     expect is_close(actual.normal(number), normal)
     expect actual.normal(number) == actual.normal(fan[0])
     fans.add((model.indices[number], fan[0]))
+    fan_of[number] = fan[0]
     if not corner.is_mapped() { continue }
 
     patch = reached(corners, number, (a, b) => is_seamless(a, b, F64(degrees)))
@@ -177,11 +199,17 @@ fn expect_agreement(model: Model, degrees: Degrees) {
     expect F64(actual.handedness(number)) == corner.uv_area().sign()
     mapped_fans.add((model.indices[number], fan[0]))
     patches.add((model.indices[number], patch[0]))
+    patch_of[number] = patch[0]
   }
 
   versions = patches.size + fans.size - mapped_fans.size
   originals = Set.of(fans.map(((vertex, _)) => vertex)).size
   expect actual.vertex_count == model.vertices.size + versions - originals
+
+  // Copies for creases come before copies for seams.
+  var count = model.vertices.size
+  creased = with_copies(model.indices, fan_of, edit count)
+  expect actual.indices == with_copies(creased, patch_of, edit count)
 }
 
 // Which corners are in a line is settled on the grid, where it's exact and needs no limit.

@@ -5,7 +5,7 @@ import random
 import vectors { Vec2, Vec3, vec2, vec3 }
 import ./creases { Layout, TextureLayout, shade }
 import ./shaded { Shaded, is_close, shaded }
-import ./src/samples { Model, stride, textured }
+import ./src/samples { Model, any_layout, textured }
 
 // A triangle as seen from one of its corners, which is first in each array.
 data Corner { points: [Vec3<F64>; 3], uvs: [Vec2<F64>; 3] }
@@ -161,16 +161,29 @@ type Degrees = u8 where it <= 180
 
 test "normals, tangents and copies agree with the plain version" (seed: u64, degrees: Degrees) {
   // The splinters fall on both sides of the limit for a triangle in a line.
-  expect_agreement(each(tangle(seed), book(seed), splintered(seed, miss: 0.0002)), degrees)
+  model = each(tangle(seed), book(seed), splintered(seed, miss: 0.0002))
+  expect_agreement(model, degrees, each(textured, any_layout(~seed)))
+}
+
+test "they agree if the texture coordinates are the position's own x and y" (
+  seed: u64,
+  degrees: Degrees,
+) {
+  var model = tangle(seed)
+  for edit vertex in model.vertices { (vertex[3], vertex[4]) = (vertex[0], vertex[1]) }
+  expect_agreement(model, degrees, Layout {
+    ..textured,
+    texture: TextureLayout { uv: 0, tangent: 32 },
+  })
 }
 
 test "they agree where a thin corner decides between two faces that nearly cancel" {
-  expect_agreement(splintered(12297, miss: 0.0002), 132)
+  expect_agreement(splintered(12297, miss: 0.0002), 132, textured)
 }
 
-fn expect_agreement(model: Model, degrees: Degrees) {
+fn expect_agreement(model: Model, degrees: Degrees, layout: Layout) {
   corners = corners_of(model)
-  actual = shaded(model, F32(degrees))
+  actual = shaded(model, F32(degrees), layout)
 
   // Each corner's fan and patch, by the first corner in it.
   var fan_of = List<Int?>.filled(corners.size, none), patch_of = copy fan_of
@@ -186,7 +199,7 @@ fn expect_agreement(model: Model, degrees: Degrees) {
     expect actual.normal(number) == actual.normal(fan[0])
     fans.add((model.indices[number], fan[0]))
     fan_of[number] = fan[0]
-    if not corner.is_mapped() { continue }
+    if layout.texture is none or not corner.is_mapped() { continue }
 
     patch = reached(corners, number, (a, b) => is_seamless(a, b, F64(degrees)))
     along = average(corners, patch, each => each.tangent()) else corners[patch[0]].tangent()
@@ -245,10 +258,13 @@ test "triangles in a line change nothing for the rest, however a model is turned
 
 test "only normals, tangents and copies are written" (seed: u64, degrees: Degrees) {
   model = tangle(seed)
-  before = model.bytes(spare: model.indices.size)
-  actual = shaded(model, F32(degrees))
+  layout = each(textured, any_layout(~seed))
+  stride = layout.stride
+  before = model.bytes(model.indices.size, layout)
+  actual = shaded(model, F32(degrees), layout)
   for corner, source in model.indices {
-    expect own_data(actual.vertex_at(corner)) == own_data(before.chunk(source, stride))
+    expect own_data(actual.vertex_at(corner), layout)
+      == own_data(before.chunk(source, stride), layout)
   }
 
   for vertex in 0..before.size / stride {
@@ -258,8 +274,13 @@ test "only normals, tangents and copies are written" (seed: u64, degrees: Degree
   }
 }
 
-// A vertex without its normal and tangent.
-fn own_data(vertex: [u8]) -> List<u8> { concat([vertex[..12], vertex[24..32], vertex[48..]]) }
+// A vertex with its normal and tangent wiped.
+fn own_data(vertex: [u8], layout: Layout) -> List<u8> {
+  var bytes = copy vertex
+  bytes[layout.normal..layout.normal + 12].fill(0)
+  if layout.texture is some(texture) { bytes[texture.tangent..texture.tangent + 16].fill(0) }
+  bytes
+}
 
 test "the reported capacity is enough, and one fewer isn't" (seed: u64, degrees: Degrees) {
   model = tangle(seed)

@@ -8,7 +8,6 @@ import ./mesh { Mesh }
 
 // A vertex is a position, a normal, texture coordinates, a tangent and a color.
 pub const stride = 52
-pub const color_at = 48
 
 pub const textured = Layout {
   stride,
@@ -19,19 +18,43 @@ pub const textured = Layout {
 
 pub const untextured = Layout { ..textured, texture: none }
 
+// A layout with its fields in any order, packed or with gaps of any alignment. Some have no
+// texture.
+pub fn any_layout(seed: u64) -> Layout {
+  var rng = random.new(seed)
+  has_texture = rng.below(3) > 0
+  widest_gap = rng.below(6)
+
+  // These are the position, the normal, the texture coordinates and the tangent.
+  sizes = [12, 12, 8, 16]
+  var order = List.filled_by(if has_texture { 4 } else { 2 }, field => field)
+  rng.shuffle(edit order)
+
+  var starts = [u32(0); 4], end = rng.below(widest_gap + 1)
+  for field in order {
+    starts[field] = u32(end)
+    end += sizes[field] + rng.below(widest_gap + 1)
+  }
+
+  [position, normal, uv, tangent] = starts
+  texture = if has_texture { some(TextureLayout { uv, tangent }) } else { none }
+  Layout { stride: u32(end), position, normal, texture }
+}
+
 // Each vertex is x, y, z, u and v.
 pub data Model { vertices: List<[F32; 5]>, indices: List<u32> }
 
-// Returns the vertices, and then room for `spare` more. Each vertex has its own number as its
-// color, and the bytes that hold nothing yet read as NaNs.
-pub fn Model.bytes(self, spare: Size = 0) -> List<u8> {
-  var bytes = List.filled((@vertices.size + spare) * stride, u8(0xff))
+// Returns the vertices, and then room for `spare` more. Each vertex ends with its own number as its
+// color, unless a field is there, and the bytes that hold nothing yet read as NaNs.
+pub fn Model.bytes(self, spare: Size = 0, layout: Layout = textured) -> List<u8> {
+  var bytes = List.filled((@vertices.size + spare) * layout.stride, u8(0xff))
   for number, [x, y, z, u, v] in @vertices {
-    for (at, value) in [(0, x), (4, y), (8, z), (24, u), (28, v)] {
-      bytes.store_le32(number * stride + at, value.bits())
+    edit vertex = bytes.chunk(number, layout.stride)
+    vertex.store_le32(vertex.size - 4, u32(number))
+    for k, value in [x, y, z] { vertex.store_le32(layout.position + 4 * k, value.bits()) }
+    if layout.texture is some(texture) {
+      for k, value in [u, v] { vertex.store_le32(texture.uv + 4 * k, value.bits()) }
     }
-
-    bytes.store_le32(number * stride + color_at, u32(number))
   }
 
   bytes

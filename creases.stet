@@ -6,7 +6,7 @@ import ./src/layout as layouts
 import ./src/mesh { Mesh, used_part }
 import ./src/plan { Plan }
 import ./src/problem as problems
-import ./src/smoothing { CreaseAngle }
+import ./src/surface { CreaseAngle, Surface }
 import ./src/writing { append_copies, has_same_data, store_frames }
 
 pub type Layout = layouts.Layout
@@ -66,7 +66,7 @@ export fn shade(
   claim if CreaseAngle.of(crease_degrees) is some(angle)
       and used_part(old vertices, vertex_count, layout) returns used
       and Mesh.read(used, layout, old indices) returns mesh {
-    needed = Plan.of(mesh, angle).split.vertex_count()
+    needed = Plan.of(Surface.of(mesh, angle)).split.vertex_count()
     if needed * stride <= vertices.size {
       succeeds and result == needed
     } else {
@@ -78,10 +78,11 @@ export fn shade(
 
   angle = CreaseAngle.of(crease_degrees) else fail :bad_crease_angle
   mesh = Mesh.read(used_part(vertices, vertex_count, layout), layout, indices)
-  plan = Plan.of(mesh, angle)
+  surface = Surface.of(mesh, angle)
+  plan = Plan.of(surface)
   needed = plan.split.vertex_count()
   if needed > layout.capacity(vertices) { fail :needs_capacity(needed) }
-  frames = plan.frames(mesh)
+  frames = plan.frames(surface)
 
   // Nothing from here on fails or allocates, so even a lack of memory leaves the buffers alone.
   append_copies(edit vertices, plan.split, layout.stride)

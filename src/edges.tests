@@ -1,12 +1,9 @@
-import vectors { vec3 }
-import ./faces { faces_of }
 import ./samples { Model, square }
 
 // The triangles on each shared edge.
 fn shared_edges(model: Model) -> List<List<u32>> {
-  mesh = model.mesh()
   var edges = List<List<u32>>()
-  each_shared_edge(mesh, faces_of(mesh), sides => edges.push(sides.map(side => side.triangle())))
+  each_shared_edge(model.surface(30), sides => edges.push(sides.map(side => side.triangle())))
   edges
 }
 
@@ -27,9 +24,4 @@ test "an edge may have more than two sides" {
   model.vertices.push([0, 0, 1, 0, 0])
   model.indices.extend([4, 2, 0])
   expect shared_edges(model) == [[0, 1, 2]]
-}
-
-test "positions are one point only if they're exactly equal" {
-  nearly_one = F32(1).nextafter(2)
-  expect number_points([vec3(0, 1, 0), vec3(0, nearly_one, 0), vec3(-0.0, 1, 0)]) == [0, 1, 0]
 }

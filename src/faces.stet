@@ -19,20 +19,25 @@ pub data Face {
   // A unit vector toward the side from which the corners run counterclockwise. It's zero if the
   // triangle has no area.
   normal: Vec3<F64>,
+  has_area: Bool,
   mapping: Mapping,
 }
 
 pub fn faces_of(mesh: Mesh) -> List<Face> {
+  claim never panics
+  claim 3 * result.size == mesh.indices.size
+  claim every face in result {
+    face.mapping == :unmapped or (face.has_area and mesh.has_texture())
+  }
+
   List.filled_by(mesh.triangle_count(), triangle => {
     [a, b, c] = mesh.triangle(triangle)
     match normal_of(a, b, c) {
-      some(normal) => Face { normal, mapping: mapping_of(mesh, triangle) }
-      none => Face { normal: Vec3.zero(), mapping: :unmapped }
+      some(normal) => Face { normal, has_area: true, mapping: mapping_of(mesh, triangle) }
+      none => Face { normal: Vec3.zero(), has_area: false, mapping: :unmapped }
     }
   })
 }
-
-pub fn Face.has_area(self) -> Bool { @normal != Vec3.zero() }
 
 // Returns none if the triangle has no area.
 fn normal_of(a: Vec3<F64>, b: Vec3<F64>, c: Vec3<F64>) -> Vec3<F64>? {

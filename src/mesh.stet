@@ -12,7 +12,12 @@ pub type Mesh {
   // This is empty if the layout has no texture.
   pub readonly uvs: List<Vec2<F32>>,
 }
+  claim @indices.size % 3 == 0 and @positions.size + @indices.size < 1 << 32
+  claim @uvs.is_empty() or @uvs.size == @positions.size
   claim every index in @indices { index < @positions.size }
+  claim every index in @indices {
+    @positions[index].is_finite() and (@uvs.is_empty() or @uvs[index].is_finite())
+  }
 
 // Returns the buffer without its spare capacity. A mesh is read from this, so how much room there
 // is can't affect how much is needed.
@@ -32,6 +37,23 @@ pub fn Mesh.read(vertices: [u8], layout: Layout, indices: [u32]) -> Mesh fails P
 
   spec count = vertices.size / layout.stride
   claim if succeeds { result.positions.size == count and result.indices == indices }
+  claim if succeeds {
+    every vertex in 0..count {
+      identical(
+        result.positions[vertex],
+        load_vec3(vertices.chunk(vertex, layout.stride), layout.position),
+      )
+    }
+  }
+
+  claim if succeeds {
+    match layout.texture {
+      some(texture) => result.uvs.size == count and every vertex in 0..count {
+        identical(result.uvs[vertex], load_vec2(vertices.chunk(vertex, layout.stride), texture.uv))
+      }
+      none => result.uvs.is_empty()
+    }
+  }
 
   // Every mesh that's well formed is accepted, and no other.
   claim succeeds

@@ -2,42 +2,43 @@
 
 import vectors { Vec3, Vec4, vec3 }
 import ./directions { average_by_group, tangent_toward }
-import ./faces { Face, corner_angles, face_tangent, faces_of }
+import ./faces { corner_angles, face_tangent }
 import ./groups { no_group }
-import ./mesh { Mesh }
-import ./smoothing { CreaseAngle, Smoothing }
+import ./smoothing { Smoothing }
 import ./split { Split }
+import ./surface { Surface }
 import ./writing { Frame }
 
 // For a vertex whose triangles all have no area, and so are never seen.
 const unseen_normal: Vec3<F64> = vec3(0, 0, 1)
 
-pub type Plan { pub readonly split: Split, faces: List<Face>, smoothing: Smoothing }
+pub type Plan { pub readonly split: Split, smoothing: Smoothing }
 
-pub fn Plan.of(mesh: Mesh, angle: CreaseAngle) -> Plan {
-  claim result.split.own_count == mesh.positions.size and result.split.stands_for(mesh.indices)
+pub fn Plan.of(surface: Surface) -> Plan {
+  claim result.split.own_count == surface.mesh.positions.size
+    and result.split.stands_for(surface.mesh.indices)
 
-  faces = faces_of(mesh)
-  smoothing = Smoothing.of(mesh, faces, angle)
+  mesh = surface.mesh
+  smoothing = Smoothing.of(surface)
 
   // Fans go first, so that an unmapped corner, which is in no patch, stays on a vertex of its fan.
   var split = Split.new(mesh.indices, u32(mesh.positions.size))
   split.separate(smoothing.fans.of_corner)
   split.separate(smoothing.patches.of_corner)
-  Plan { split, faces, smoothing }
+  Plan { split, smoothing }
 }
 
 // Returns each vertex's frame, or none if no triangle uses it.
-pub fn Plan.frames(self, mesh: Mesh) -> List<Frame?> {
+pub fn Plan.frames(self, surface: Surface) -> List<Frame?> {
   claim result.size == @split.sources.size
 
   Smoothing { fans, patches } = @smoothing
-  angles = corner_angles(mesh)
-  normals = average_by_group(fans, angles, triangle => @faces[triangle].normal)
+  angles = corner_angles(surface.mesh)
+  normals = average_by_group(fans, angles, triangle => surface.faces[triangle].normal)
   tangents = average_by_group(
     patches,
     angles,
-    triangle => face_tangent(mesh, triangle, @faces[triangle].mapping),
+    triangle => face_tangent(surface.mesh, triangle, surface.faces[triangle].mapping),
   )
   fan_of_vertex = @split.groups_by_vertex(fans.of_corner)
   patch_of_vertex = @split.groups_by_vertex(patches.of_corner)
@@ -52,7 +53,7 @@ pub fn Plan.frames(self, mesh: Mesh) -> List<Frame?> {
     frames[vertex] = if patch == no_group {
       frame(normal, Vec3.zero(), is_mirrored: false)
     } else {
-      is_mirrored = @faces[patches.first_triangles[patch]].mapping == :mirrored
+      is_mirrored = surface.faces[patches.first_triangles[patch]].mapping == :mirrored
       frame(normal, tangents[patch], is_mirrored)
     }
   }

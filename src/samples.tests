@@ -5,6 +5,7 @@ import random
 import vectors { Vec3, vec2, vec3 }
 import ./layout { Layout, TextureLayout }
 import ./mesh { Mesh }
+import ./surface { CreaseAngle, Surface }
 
 // A vertex is a position, a normal, texture coordinates, a tangent and a color.
 pub const stride = 52
@@ -61,6 +62,10 @@ pub fn Model.bytes(self, spare: Size = 0, layout: Layout = textured) -> List<u8>
 }
 
 pub fn Model.mesh(self, layout: Layout = textured) -> Mesh { Mesh.read(@bytes(), layout, @indices) }
+
+pub fn Model.surface(self, degrees: F32) -> Surface {
+  Surface.of(@mesh(), CreaseAngle.of(degrees) else panic("the angle is valid"))
+}
 
 // A unit square that faces +z, whose texture coordinates are its x and y.
 pub fn square() -> Model {

@@ -1,16 +1,7 @@
-import ./faces { faces_of }
 import ./groups { no_group }
 import ./samples { Model, column, cube, square }
 
-fn fans(model: Model, degrees: F32) -> Groups {
-  mesh = model.mesh()
-  Smoothing.of(mesh, faces_of(mesh), CreaseAngle.of(degrees) else panic("the angle is valid")).fans
-}
-
-test "a crease angle is from 0 to 180 degrees" {
-  expect CreaseAngle.of(each(F32(0), 180)) is not none
-  expect CreaseAngle.of(each(F32(-0.001), 180.001, F32.nan(), F32.infinity())) is none
-}
+fn fans(model: Model, degrees: F32) -> Groups { Smoothing.of(model.surface(degrees)).fans }
 
 test "a flat edge is smooth at any angle" {
   expect fans(square(), each(F32(0), 30, 180)).of_corner == [0, 1, 2, 0, 2, 3]

@@ -2,8 +2,14 @@ import ./samples { Model, square }
 
 // The triangles on each shared edge.
 fn shared_edges(model: Model) -> List<List<u32>> {
-  var edges = List<List<u32>>()
-  each_shared_edge(model.surface(30), sides => edges.push(sides.map(side => side.triangle())))
+  sides = sides_by_edge(model.surface(30))
+  var edges = List<List<u32>>(), start = 0
+  while start < sides.size {
+    end = edge_end(sides, start)
+    if end - start > 1 { edges.push(sides[start..end].map(side => side.triangle())) }
+    start = end
+  }
+
   edges
 }
 

@@ -1,8 +1,8 @@
 // Sorts corners into groups, by joining them two at a time.
 
 import graph { UnionFind }
-import ./edges { Side }
 import ./faces { Face }
+import ./side { Side }
 
 // Groups are numbered in the order of their first corners. A corner may be in none.
 pub data Groups { of_corner: List<u32>, first_triangles: List<u32> }

@@ -1,9 +1,10 @@
 // Decides which corners share a normal, and which share a tangent.
 
-import ./edges { Side, each_shared_edge }
+import ./edges { edge_end, sides_by_edge }
 import ./faces { Mapping }
 import ./groups { Groups, Joins }
 import ./mesh { Mesh }
+import ./side { Side }
 import ./surface { Surface, exact_key }
 
 pub data Smoothing {
@@ -16,26 +17,41 @@ pub data Smoothing {
 
 pub fn Smoothing.of(surface: Surface) -> Smoothing {
   var fans = Joins.new(), patches = Joins.new()
-  each_shared_edge(surface, sides => {
-    if sides is [a, b] {
-      if is_smooth(a, b, surface) {
-        fans.add(a, b)
-        if Texturing.of(a, surface) is some(texturing) and texturing == Texturing.of(b, surface) {
-          patches.add(a, b)
-        }
-      }
-    } else {
-      ring = sorted_around_edge(sides, surface)
-      join_ring(edit fans, ring, surface)
-      for texturing, alike in ring.group_by(side => Texturing.of(side, surface)) {
-        if texturing is not none { join_ring(edit patches, alike, surface) }
-      }
-    }
-  })
-
+  join_edges(edit fans, edit patches, sides_by_edge(surface), surface)
   Smoothing {
     fans: fans.groups(surface.faces, face => face.has_area),
     patches: patches.groups(surface.faces, face => face.mapping != :unmapped),
+  }
+}
+
+fn join_edges(edit fans: Joins, edit patches: Joins, sides: [Side], surface: Surface) {
+  var start = 0
+  while start < sides.size {
+    end = edge_end(sides, start)
+    if end - start == 2 {
+      join_pair(edit fans, edit patches, sides[start], sides[start + 1], surface)
+    } else if end - start > 2 {
+      join_crowd(edit fans, edit patches, sides[start..end], surface)
+    }
+
+    start = end
+  }
+}
+
+fn join_pair(edit fans: Joins, edit patches: Joins, a: Side, b: Side, surface: Surface) {
+  if not is_smooth(a, b, surface) { return }
+
+  fans.add(a, b)
+  if Texturing.of(a, surface) is some(texturing) and texturing == Texturing.of(b, surface) {
+    patches.add(a, b)
+  }
+}
+
+fn join_crowd(edit fans: Joins, edit patches: Joins, sides: [Side], surface: Surface) {
+  ring = sorted_around_edge(sides, surface)
+  join_ring(edit fans, ring, surface)
+  for texturing, alike in ring.group_by(side => Texturing.of(side, surface)) {
+    if texturing is not none { join_ring(edit patches, alike, surface) }
   }
 }
 

@@ -31,7 +31,7 @@ pub inline fn average_by_group(
   List.filled_by(
     groups.count(),
     group => unit(totals[group].sum, totals[group].weight)
-      else direction_of(groups.first_triangles[group]),
+      else direction_of(groups.first_triangle(group)),
   )
 }
 

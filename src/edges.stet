@@ -6,7 +6,8 @@ import ./surface { Surface }
 
 // Whether the list has each side of each triangle with an area once, and nothing else.
 pub spec fn are_all_sides(sides: [Side], surface: Surface) -> Bool {
-  sides.all_distinct(side => side.start())
+  sides.size <= surface.corner_count()
+    and sides.all_distinct(side => side.start())
     and every side in sides { side.is_on(surface) }
     and every corner in 0..surface.corner_count() {
       if surface.face_at(corner).has_area {
@@ -146,7 +147,7 @@ fn first_places(surface: Surface) -> List<u32> {
   spec points = surface.points.size
   spec corners = surface.corner_count()
   claim never panics
-  claim result.size == points + 1 and result[0] == 0
+  claim result.size == points + 1 and result[0] == 0 and result[points] <= corners
   claim every point in 0..points {
     result[point + 1] == result[point] + count_at(surface, point, corners)
   }

@@ -1,44 +1,148 @@
 // Sorts corners into groups, by joining them two at a time.
 
 import graph { UnionFind }
-import ./faces { Face }
-import ./side { Side }
+import ./paths { joins_back, joins_itself, joins_through, link_joins }
+import ./rules { Link, can_link, is_joined, is_linked }
+import ./surface { Surface }
 
 // Groups are numbered in the order of their first corners. A corner may be in none.
-pub data Groups { of_corner: List<u32>, first_triangles: List<u32> }
+pub type Groups { pub readonly of_corner: List<u32>, pub readonly first_corners: List<u32> }
+  claim every group in @of_corner { group == no_group or group < @first_corners.size }
+  claim every group, first in @first_corners {
+    first < @of_corner.size and @of_corner[first] == group and group != no_group
+  }
 
-pub fn Groups.count(self) -> Size { @first_triangles.size }
+pub fn Groups.count(self) -> Size { @first_corners.size }
+
+pub fn Groups.first_triangle(self, group: Size) -> u32 { @first_corners[group] / 3 }
 
 // There are fewer corners than this, so no group has it as its number.
 pub const no_group = u32.max_value()
 
-pub type Joins { sets: UnionFind }
-
-pub fn Joins.new() -> Joins { Joins { sets: UnionFind.new() } }
-
-// Joins two triangles' corners at each end of an edge that they share.
-pub fn Joins.add(edit self, a: Side, b: Side) {
-  _ = @sets.union(a.low_corner, b.low_corner)
-  _ = @sets.union(a.high_corner, b.high_corner)
+// Whether the corners that have a group are those that can link, and each group's are all joined.
+pub spec fn Groups.only_has_joined(self, surface: Surface, link: Link) -> Bool {
+  @of_corner.size == surface.mesh.indices.size
+    and every a in 0..@of_corner.size { (@of_corner[a] != no_group) == can_link(surface, link, a) }
+    and every a in 0..@of_corner.size {
+      every b in 0..@of_corner.size {
+        if @of_corner[a] != no_group and @of_corner[a] == @of_corner[b] {
+          is_joined(surface, link, :any_edges, a, b)
+        }
+      }
+    }
 }
 
-// Numbers the groups. Only the corners of faces that take part get one, and only they may have been
-// joined.
-pub fn Joins.groups(edit self, faces: [Face], takes_part: fn(Face) -> Bool) -> Groups {
-  var of_corner = List.filled(3 * faces.size, no_group), first_triangles = List<u32>()
-  for triangle, face in faces {
-    if not takes_part(face) { continue }
+pub type Joins { sets: UnionFind }
 
-    for corner in 3 * triangle..3 * triangle + 3 {
-      first = @sets.find(corner)  // A set's root is its smallest member.
-      if first == corner {
-        of_corner[corner] = u32(first_triangles.size)
-        first_triangles.push(u32(triangle))
-      } else {
-        of_corner[corner] = of_corner[first]
-      }
+// The first corner of those that this one has been joined to.
+pub spec fn Joins.root(self, corner: Int) -> Int { @sets.smallest_in_set(corner) }
+
+pub spec fn Joins.only_has_joined(self, surface: Surface, link: Link) -> Bool {
+  every corner in 0..surface.mesh.indices.size {
+    is_joined(surface, link, :any_edges, corner, @root(corner))
+      and can_link(surface, link, corner) == can_link(surface, link, @root(corner))
+  }
+}
+
+pub fn Joins.new(surface: Surface, link: Link) -> Joins {
+  claim result.only_has_joined(surface, link)
+
+  prove every corner in 0..surface.mesh.indices.size {
+    is_joined(surface, link, :any_edges, corner, corner)
+  } by {
+    joins_itself(surface, link, corner)
+  }
+
+  Joins { sets: UnionFind.new() }
+}
+
+pub fn Joins.add(edit self, a: u32, b: u32, surface: Surface, link: Link) {
+  proved require @only_has_joined(surface, link)
+  proved require is_linked(surface, link, a, b) or is_linked(surface, link, b, a)
+
+  spec before = old self
+  claim never panics
+  claim terminates
+  claim @only_has_joined(surface, link) and @root(a) == @root(b) and @includes(before)
+
+  proof {
+    unfold is_linked(surface, link, a, b)
+    unfold is_linked(surface, link, b, a)
+    link_joins(surface, link, a, b)
+    joins_back(surface, link, a, @root(a))
+    joins_through(surface, link, @root(a), a, b)
+    joins_through(surface, link, @root(a), b, @root(b))
+    joins_back(surface, link, @root(a), @root(b))
+  }
+
+  _ = @sets.union(a, b)
+  prove every corner in 0..surface.mesh.indices.size {
+    is_joined(surface, link, :any_edges, corner, @root(corner))
+  } by {
+    if @root(corner) != before.root(corner) {
+      joins_through(surface, link, corner, before.root(corner), @root(corner))
+    }
+  }
+}
+
+// Whether all that was joined earlier still is.
+pub spec fn Joins.includes(self, earlier: Joins) -> Bool {
+  every a: u32 {
+    every b: u32 {
+      if earlier.root(a) == earlier.root(b) { @root(a) == @root(b) }
+    }
+  }
+}
+
+// Numbers the groups. Only the corners that can link get one.
+pub fn Joins.groups(edit self, surface: Surface, link: Link) -> Groups {
+  proved require @only_has_joined(surface, link)
+
+  spec before = old self
+  spec count = surface.mesh.indices.size
+  claim never panics
+  claim terminates
+  claim result.only_has_joined(surface, link)
+  claim every a in 0..count {
+    every b in 0..count {
+      if before.root(a) == before.root(b) { result.of_corner[a] == result.of_corner[b] }
     }
   }
 
-  Groups { of_corner, first_triangles }
+  var of_corner = List.filled(surface.corner_count(), no_group), first_corners = List<u32>()
+  for corner in 0..surface.corner_count() {
+    invariant of_corner.size == count and first_corners.size <= corner
+    invariant every any_corner in 0..count { @root(any_corner) == before.root(any_corner) }
+    invariant every group, first in first_corners { first < corner and of_corner[first] == group }
+    invariant every other in 0..count {
+      if other < corner and can_link(surface, link, other) {
+        of_corner[other] < first_corners.size
+          and first_corners[of_corner[other]] == before.root(other)
+      } else {
+        of_corner[other] == no_group
+      }
+    }
+
+    face = surface.face_at(corner)
+    if not (if link == :smooth { face.has_area } else { face.mapping != :unmapped }) { continue }
+
+    first = @sets.find(corner)  // A set's root is its smallest member.
+    if first == corner {
+      of_corner[corner] = u32(first_corners.size)
+      first_corners.push(u32(corner))
+    } else {
+      of_corner[corner] = of_corner[first]
+    }
+  }
+
+  prove every a in 0..count {
+    every b in 0..count {
+      if before.root(a) == before.root(b) { is_joined(surface, link, :any_edges, a, b) }
+    }
+  } by {
+    joins_back(surface, link, b, before.root(b))
+    joins_through(surface, link, a, before.root(a), b)
+  }
+
+  Groups { of_corner, first_corners }
 }

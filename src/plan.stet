@@ -53,7 +53,7 @@ pub fn Plan.frames(self, surface: Surface) -> List<Frame?> {
     frames[vertex] = if patch == no_group {
       frame(normal, Vec3.zero(), is_mirrored: false)
     } else {
-      is_mirrored = surface.faces[patches.first_triangles[patch]].mapping == :mirrored
+      is_mirrored = surface.faces[patches.first_triangle(patch)].mapping == :mirrored
       frame(normal, tangents[patch], is_mirrored)
     }
   }

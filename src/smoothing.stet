@@ -1,11 +1,11 @@
 // Decides which corners share a normal, and which share a tangent.
 
-import ./edges { edge_end, sides_by_edge }
-import ./faces { Mapping }
+import ./edges { are_all_sides, edge_end, is_sorted_by_edge, sides_by_edge }
 import ./groups { Groups, Joins }
-import ./mesh { Mesh }
+import ./pairs { Texturing, are_on_one_edge, is_smooth, join_sides, judges_seams, share_texture }
+import ./rules { Link }
 import ./side { Side }
-import ./surface { Surface, exact_key }
+import ./surface { Surface }
 
 pub data Smoothing {
   // A fan is the corners around one point whose faces are joined by smooth edges. They share a
@@ -16,17 +16,32 @@ pub data Smoothing {
 }
 
 pub fn Smoothing.of(surface: Surface) -> Smoothing {
-  var fans = Joins.new(), patches = Joins.new()
+  claim never panics
+  claim terminates
+  claim result.fans.only_has_joined(surface, :smooth)
+  claim result.patches.only_has_joined(surface, :seamless)
+
+  var fans = Joins.new(surface, :smooth), patches = Joins.new(surface, :seamless)
   join_edges(edit fans, edit patches, sides_by_edge(surface), surface)
-  Smoothing {
-    fans: fans.groups(surface.faces, face => face.has_area),
-    patches: patches.groups(surface.faces, face => face.mapping != :unmapped),
-  }
+  Smoothing { fans: fans.groups(surface, :smooth), patches: patches.groups(surface, :seamless) }
+}
+
+spec fn only_have_joined(fans: Joins, patches: Joins, surface: Surface) -> Bool {
+  fans.only_has_joined(surface, :smooth) and patches.only_has_joined(surface, :seamless)
 }
 
 fn join_edges(edit fans: Joins, edit patches: Joins, sides: [Side], surface: Surface) {
+  proved require only_have_joined(fans, patches, surface)
+  proved require are_all_sides(sides, surface) and is_sorted_by_edge(sides)
+
+  claim never panics
+  claim terminates
+  claim only_have_joined(fans, patches, surface)
+
   var start = 0
   while start < sides.size {
+    invariant only_have_joined(fans, patches, surface)
+
     end = edge_end(sides, start)
     if end - start == 2 {
       join_pair(edit fans, edit patches, sides[start], sides[start + 1], surface)
@@ -39,52 +54,60 @@ fn join_edges(edit fans: Joins, edit patches: Joins, sides: [Side], surface: Sur
 }
 
 fn join_pair(edit fans: Joins, edit patches: Joins, a: Side, b: Side, surface: Surface) {
+  proved require only_have_joined(fans, patches, surface) and are_on_one_edge(a, b, surface)
+
+  claim never panics
+  claim terminates
+  claim only_have_joined(fans, patches, surface)
+
+  proof judges_seams(a, b, surface)
+  proof judges_seams(b, a, surface)
+  proof unfold share_texture(a, b, surface)
+  proof unfold share_texture(b, a, surface)
   if not is_smooth(a, b, surface) { return }
 
-  fans.add(a, b)
+  join_sides(edit fans, a, b, surface, :smooth)
   if Texturing.of(a, surface) is some(texturing) and texturing == Texturing.of(b, surface) {
-    patches.add(a, b)
+    join_sides(edit patches, a, b, surface, :seamless)
   }
 }
 
 fn join_crowd(edit fans: Joins, edit patches: Joins, sides: [Side], surface: Surface) {
+  proved require only_have_joined(fans, patches, surface) and 0 < sides.size < 1 << 32
+  proved require every side in sides { are_on_one_edge(side, sides[0], surface) }
+
+  claim never panics
+  claim terminates
+  claim only_have_joined(fans, patches, surface)
+
   ring = sorted_around_edge(sides, surface)
-  join_ring(edit fans, ring, surface)
-  for texturing, alike in ring.group_by(side => Texturing.of(side, surface)) {
-    if texturing is not none { join_ring(edit patches, alike, surface) }
+  join_ring(edit fans, ring, surface, :smooth)
+  for texturing, alike in by_texturing(ring, surface) {
+    invariant patches.only_has_joined(surface, :seamless)
+
+    if texturing is not none { join_ring(edit patches, alike, surface, :seamless) }
   }
 }
 
-// Whether the edge is smooth between these two of its sides.
-fn is_smooth(a: Side, b: Side, surface: Surface) -> Bool {
-  a.is_rising() != b.is_rising()
-    and surface.faces[a.triangle()].normal.dot(surface.faces[b.triangle()].normal)
-      >= surface.angle.min_cosine
-}
+fn by_texturing(ring: [Side], surface: Surface) -> Map<Texturing?, List<Side>> {
+  proved require ring.size < 1 << 32 and every side in ring { side.is_on(surface) }
 
-// How a face's texture meets an edge. Where two sides agree, the texture carries on across the
-// edge, with no jump and no mirroring.
-type Texturing { mapping: Mapping, low_uv: (u32, u32), high_uv: (u32, u32) }
-
-fn Texturing.of(side: Side, surface: Surface) -> Texturing? {
-  mapping = surface.faces[side.triangle()].mapping
-  if mapping == :unmapped { return none }
-
-  Texturing {
-    mapping,
-    low_uv: uv_key(surface.mesh, side.low_corner),
-    high_uv: uv_key(surface.mesh, side.high_corner),
+  claim never panics
+  claim every texturing, alike in result {
+    every side in alike { ring.has(side) and Texturing.of(side, surface) == texturing }
   }
-}
 
-fn uv_key(mesh: Mesh, corner: u32) -> (u32, u32) {
-  uv = mesh.uvs[mesh.indices[corner]]
-  (exact_key(uv.x), exact_key(uv.y))
+  ring.group_by(side => Texturing.of(side, surface))
 }
 
 // The normals of an edge's faces are all at right angles to it, so they lie on a circle. This puts
 // the sides in that circle's order.
 fn sorted_around_edge(sides: [Side], surface: Surface) -> List<Side> {
+  proved require sides.size > 0 and every side in sides { side.is_on(surface) }
+
+  claim never panics
+  claim result.size == sides.size and every side in result { sides.has(side) }
+
   along =
     surface.mesh.position_at(sides[0].high_corner) - surface.mesh.position_at(sides[0].low_corner)
   x_axis = surface.faces[sides[0].triangle()].normal
@@ -98,16 +121,36 @@ fn sorted_around_edge(sides: [Side], surface: Surface) -> List<Side> {
 // Gives the same groups as joining every smooth pair would, in linear time. Each side is tried only
 // with the nearest one in each direction that runs the opposite way. That's enough, because the
 // sides between a smooth pair are all closer together than that pair, and so form a chain.
-fn join_ring(edit joins: Joins, ring: [Side], surface: Surface) {
+fn join_ring(edit joins: Joins, ring: [Side], surface: Surface, link: Link) {
+  proved require joins.only_has_joined(surface, link)
+  proved require every a in ring {
+    every b in ring {
+      are_on_one_edge(a, b, surface) and (link == :smooth or share_texture(a, b, surface))
+    }
+  }
+
+  claim never panics
+  claim terminates
+  claim joins.only_has_joined(surface, link)
+
   for is_backward in [false, true] {
+    invariant joins.only_has_joined(surface, link)
+
     var nearest: [Side?; 2] = [none, none]
 
     // The second lap is for pairs that span the ring's ends.
     for step in 0..2 * ring.size {
+      invariant joins.only_has_joined(surface, link)
+      invariant every maybe in nearest {
+        if maybe is some(side) { ring.has(side) }
+      }
+
       at = step % ring.size
       side = ring[if is_backward { ring.size - 1 - at } else { at }]
       if nearest[Int(not side.is_rising())] is some(other) and is_smooth(side, other, surface) {
-        joins.add(side, other)
+        proof judges_seams(side, other, surface)
+        proof judges_seams(other, side, surface)
+        join_sides(edit joins, side, other, surface, link)
       }
 
       nearest[Int(side.is_rising())] = side

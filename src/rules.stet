@@ -1,0 +1,104 @@
+// Says which faces are joined, in terms of their positions and texture coordinates. Claims hold the
+// code to these definitions, so they mustn't use the code that finds edges and groups.
+
+import vectors { Vec2, Vec3 }
+import ./surface { Surface }
+
+// Faces share a normal across a smooth edge, and a tangent too if it's seamless.
+pub type Link = smooth | seamless
+
+// An edge is crowded if more than two faces are on it.
+pub type Route = any_edges | uncrowded_edges
+
+// The corners that follow and precede this one around its triangle.
+pub spec fn following(corner: Int) -> Int {
+  if corner % 3 == 2 { corner - 2 } else { corner + 1 }
+}
+
+pub spec fn preceding(corner: Int) -> Int {
+  if corner % 3 == 0 { corner + 2 } else { corner - 1 }
+}
+
+pub spec fn position(surface: Surface, corner: Int) -> Vec3<F32> {
+  require 0 <= corner < surface.mesh.indices.size
+
+  surface.mesh.positions[surface.mesh.indices[corner]]
+}
+
+pub spec fn uv(surface: Surface, corner: Int) -> Vec2<F32> {
+  require 0 <= corner < surface.mesh.indices.size and not surface.mesh.uvs.is_empty()
+
+  surface.mesh.uvs[surface.mesh.indices[corner]]
+}
+
+// Whether this is a corner of a triangle that has an area. To be seamless, it needs one in the
+// texture too.
+pub spec fn can_link(surface: Surface, link: Link, corner: Int) -> Bool {
+  0 <= corner < surface.mesh.indices.size
+    and surface.faces[corner / 3].has_area
+    and (link == :smooth or surface.faces[corner / 3].mapping != :unmapped)
+}
+
+// Whether two corners are at one point, and a's triangle leaves it by a smooth or seamless edge
+// that b's arrives by.
+pub spec fn is_linked(surface: Surface, link: Link, a: Int, b: Int) -> Bool {
+  opaque
+
+  if not (can_link(surface, link, a) and can_link(surface, link, b)) { return false }
+
+  (face_a, face_b) = (surface.faces[a / 3], surface.faces[b / 3])
+  position(surface, a) == position(surface, b)
+    and position(surface, following(a)) == position(surface, preceding(b))
+    and position(surface, following(a)) != position(surface, a)
+    and face_a.normal.dot(face_b.normal) >= surface.angle.min_cosine
+    and (link == :smooth
+      or (face_a.mapping == face_b.mapping
+        and uv(surface, a) == uv(surface, b)
+        and uv(surface, following(a)) == uv(surface, preceding(b))))
+}
+
+// Whether two triangles with an area leave these corners along the same edge, in either direction.
+pub spec fn leave_by_one_edge(surface: Surface, a: Int, b: Int) -> Bool {
+  opaque
+
+  if not (can_link(surface, :smooth, a) and can_link(surface, :smooth, b)) { return false }
+
+  ends = (position(surface, a), position(surface, following(a)))
+  ends == (position(surface, b), position(surface, following(b)))
+    or ends == (position(surface, following(b)), position(surface, b))
+}
+
+// Whether a and b are linked, by an edge that the route may take.
+pub spec fn is_step(surface: Surface, link: Link, route: Route, a: Int, b: Int) -> Bool {
+  is_linked(surface, link, a, b)
+    and (route == :any_edges or every other in 0..surface.mesh.indices.size {
+      if leave_by_one_edge(surface, a, other) { other == a or other == preceding(b) }
+    })
+}
+
+// Whether steps lead from a to b, around their point. A corner is joined to itself.
+pub spec fn is_joined(surface: Surface, link: Link, route: Route, a: Int, b: Int) -> Bool {
+  opaque
+
+  any path: Path { leads(surface, link, route, path, a, b) }
+}
+
+pub spec data Path { corners: List<Int> }
+
+pub spec fn leads(
+  surface: Surface,
+  link: Link,
+  route: Route,
+  path: Path,
+  from: Int,
+  to: Int,
+) -> Bool {
+  corners = path.corners
+  corners.size > 0
+    and corners[0] == from
+    and corners[corners.size - 1] == to
+    and every at in 1..corners.size {
+      is_step(surface, link, route, corners[at - 1], corners[at])
+        or is_step(surface, link, route, corners[at], corners[at - 1])
+    }
+}

@@ -2,7 +2,7 @@
 
 import graph { UnionFind }
 import ./paths { joins_back, joins_itself, joins_through, link_joins }
-import ./rules { Link, can_link, is_joined, is_linked }
+import ./rules { Link, can_link, is_joined, is_linked, is_step }
 import ./surface { Surface }
 
 // Groups are numbered in the order of their first corners. A corner may be in none.
@@ -32,6 +32,15 @@ pub spec fn Groups.only_has_joined(self, surface: Surface, link: Link) -> Bool {
     }
 }
 
+// Whether each group's corners are all joined, and no step over an uncrowded edge leaves its group.
+pub spec fn Groups.follows_rules(self, surface: Surface, link: Link) -> Bool {
+  @only_has_joined(surface, link) and every a in 0..@of_corner.size {
+    every b in 0..@of_corner.size {
+      if is_step(surface, link, :uncrowded_edges, a, b) { @of_corner[a] == @of_corner[b] }
+    }
+  }
+}
+
 pub type Joins { sets: UnionFind }
 
 // The first corner of those that this one has been joined to.
@@ -41,6 +50,14 @@ pub spec fn Joins.only_has_joined(self, surface: Surface, link: Link) -> Bool {
   every corner in 0..surface.mesh.indices.size {
     is_joined(surface, link, :any_edges, corner, @root(corner))
       and can_link(surface, link, corner) == can_link(surface, link, @root(corner))
+  }
+}
+
+pub spec fn Joins.has_uncrowded_steps(self, surface: Surface, link: Link) -> Bool {
+  every a in 0..surface.mesh.indices.size {
+    every b in 0..surface.mesh.indices.size {
+      if is_step(surface, link, :uncrowded_edges, a, b) { @root(a) == @root(b) }
+    }
   }
 }
 
@@ -96,18 +113,13 @@ pub spec fn Joins.includes(self, earlier: Joins) -> Bool {
 
 // Numbers the groups. Only the corners that can link get one.
 pub fn Joins.groups(edit self, surface: Surface, link: Link) -> Groups {
-  proved require @only_has_joined(surface, link)
+  proved require @only_has_joined(surface, link) and @has_uncrowded_steps(surface, link)
 
   spec before = old self
   spec count = surface.mesh.indices.size
   claim never panics
   claim terminates
-  claim result.only_has_joined(surface, link)
-  claim every a in 0..count {
-    every b in 0..count {
-      if before.root(a) == before.root(b) { result.of_corner[a] == result.of_corner[b] }
-    }
-  }
+  claim result.follows_rules(surface, link)
 
   var of_corner = List.filled(surface.corner_count(), no_group), first_corners = List<u32>()
   for corner in 0..surface.corner_count() {

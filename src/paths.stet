@@ -14,6 +14,8 @@ pub proof fn link_joins(surface: Surface, link: Link, a: Int, b: Int) {
 
   claim is_joined(surface, link, :any_edges, a, b)
 
+  unfold is_step(surface, link, :any_edges, a, b)
+  unfold is_step(surface, link, :any_edges, b, a)
   path_joins(surface, link, Path { corners: [a, b] }, a, b)
 }
 

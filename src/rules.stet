@@ -70,6 +70,8 @@ pub spec fn leave_by_one_edge(surface: Surface, a: Int, b: Int) -> Bool {
 
 // Whether a and b are linked, by an edge that the route may take.
 pub spec fn is_step(surface: Surface, link: Link, route: Route, a: Int, b: Int) -> Bool {
+  opaque
+
   is_linked(surface, link, a, b)
     and (route == :any_edges or every other in 0..surface.mesh.indices.size {
       if leave_by_one_edge(surface, a, other) { other == a or other == preceding(b) }

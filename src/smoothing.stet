@@ -3,6 +3,7 @@
 import ./edges { are_all_sides, edge_end, is_sorted_by_edge, sides_by_edge }
 import ./groups { Groups, Joins }
 import ./pairs { Texturing, are_on_one_edge, is_smooth, join_sides, judges_seams, share_texture }
+import ./progress { finishes_all, finishes_edge, has_pair, has_steps_from }
 import ./rules { Link }
 import ./side { Side }
 import ./surface { Surface }
@@ -15,11 +16,14 @@ pub data Smoothing {
   patches: Groups,
 }
 
+pub spec fn Smoothing.follows_rules(self, surface: Surface) -> Bool {
+  @fans.follows_rules(surface, :smooth) and @patches.follows_rules(surface, :seamless)
+}
+
 pub fn Smoothing.of(surface: Surface) -> Smoothing {
   claim never panics
   claim terminates
-  claim result.fans.only_has_joined(surface, :smooth)
-  claim result.patches.only_has_joined(surface, :seamless)
+  claim result.follows_rules(surface)
 
   var fans = Joins.new(surface, :smooth), patches = Joins.new(surface, :seamless)
   join_edges(edit fans, edit patches, sides_by_edge(surface), surface)
@@ -37,11 +41,18 @@ fn join_edges(edit fans: Joins, edit patches: Joins, sides: [Side], surface: Sur
   claim never panics
   claim terminates
   claim only_have_joined(fans, patches, surface)
+  claim fans.has_uncrowded_steps(surface, :smooth)
+    and patches.has_uncrowded_steps(surface, :seamless)
 
   var start = 0
   while start < sides.size {
     invariant only_have_joined(fans, patches, surface)
+    invariant 0 <= start <= sides.size
+    invariant start == 0 or start == sides.size or not sides[start].is_beside(sides[start - 1])
+    invariant has_steps_from(fans, sides, start, surface, :smooth)
+    invariant has_steps_from(patches, sides, start, surface, :seamless)
 
+    spec (fans_before, patches_before) = (fans, patches)
     end = edge_end(sides, start)
     if end - start == 2 {
       join_pair(edit fans, edit patches, sides[start], sides[start + 1], surface)
@@ -49,8 +60,13 @@ fn join_edges(edit fans: Joins, edit patches: Joins, sides: [Side], surface: Sur
       join_crowd(edit fans, edit patches, sides[start..end], surface)
     }
 
+    proof finishes_edge(fans, fans_before, sides, start, end, surface, :smooth)
+    proof finishes_edge(patches, patches_before, sides, start, end, surface, :seamless)
     start = end
   }
+
+  proof finishes_all(fans, sides, surface, :smooth)
+  proof finishes_all(patches, sides, surface, :seamless)
 }
 
 fn join_pair(edit fans: Joins, edit patches: Joins, a: Side, b: Side, surface: Surface) {
@@ -59,6 +75,8 @@ fn join_pair(edit fans: Joins, edit patches: Joins, a: Side, b: Side, surface: S
   claim never panics
   claim terminates
   claim only_have_joined(fans, patches, surface)
+  claim fans.includes(old fans) and has_pair(fans, a, b, surface, :smooth)
+  claim patches.includes(old patches) and has_pair(patches, a, b, surface, :seamless)
 
   proof judges_seams(a, b, surface)
   proof judges_seams(b, a, surface)
@@ -79,11 +97,12 @@ fn join_crowd(edit fans: Joins, edit patches: Joins, sides: [Side], surface: Sur
   claim never panics
   claim terminates
   claim only_have_joined(fans, patches, surface)
+  claim fans.includes(old fans) and patches.includes(old patches)
 
   ring = sorted_around_edge(sides, surface)
   join_ring(edit fans, ring, surface, :smooth)
   for texturing, alike in by_texturing(ring, surface) {
-    invariant patches.only_has_joined(surface, :seamless)
+    invariant patches.only_has_joined(surface, :seamless) and patches.includes(old patches)
 
     if texturing is not none { join_ring(edit patches, alike, surface, :seamless) }
   }
@@ -131,16 +150,16 @@ fn join_ring(edit joins: Joins, ring: [Side], surface: Surface, link: Link) {
 
   claim never panics
   claim terminates
-  claim joins.only_has_joined(surface, link)
+  claim joins.only_has_joined(surface, link) and joins.includes(old joins)
 
   for is_backward in [false, true] {
-    invariant joins.only_has_joined(surface, link)
+    invariant joins.only_has_joined(surface, link) and joins.includes(old joins)
 
     var nearest: [Side?; 2] = [none, none]
 
     // The second lap is for pairs that span the ring's ends.
     for step in 0..2 * ring.size {
-      invariant joins.only_has_joined(surface, link)
+      invariant joins.only_has_joined(surface, link) and joins.includes(old joins)
       invariant every maybe in nearest {
         if maybe is some(side) { ring.has(side) }
       }

@@ -6,6 +6,7 @@ import ./src/layout as layouts
 import ./src/mesh { Mesh, used_part }
 import ./src/plan { Plan }
 import ./src/problem as problems
+import ./src/rules { is_fewest, keeps_apart, leaves_unseen }
 import ./src/surface { CreaseAngle, Surface }
 import ./src/writing { append_copies, has_same_data, store_frames }
 
@@ -62,6 +63,17 @@ export fn shade(
       }
   }
 
+  // Triangles with no area keep their indices, and corners only share a vertex if they're joined.
+  spec given = surface_of(old vertices, vertex_count, layout, old indices, crease_degrees)
+  claim if succeeds { leaves_unseen(given, indices) }
+  claim if succeeds { keeps_apart(given, :any_edges, indices, result) }
+
+  // Every copy is needed.
+  claim if succeeds { is_fewest(given, result) }
+  claim every needed: Size {
+    if fails :needs_capacity(needed) { is_fewest(given, needed) }
+  }
+
   // A sound mesh is shaded if its copies fit, and otherwise the caller is told how many it needs.
   claim if CreaseAngle.of(crease_degrees) is some(angle)
       and used_part(old vertices, vertex_count, layout) returns used
@@ -76,9 +88,7 @@ export fn shade(
     fails and not fails :needs_capacity(_)
   }
 
-  angle = CreaseAngle.of(crease_degrees) else fail :bad_crease_angle
-  mesh = Mesh.read(used_part(vertices, vertex_count, layout), layout, indices)
-  surface = Surface.of(mesh, angle)
+  surface = surface_of(vertices, vertex_count, layout, indices, crease_degrees)
   plan = Plan.of(surface)
   needed = plan.split.vertex_count()
   if needed > layout.capacity(vertices) { fail :needs_capacity(needed) }
@@ -89,6 +99,19 @@ export fn shade(
   store_frames(edit vertices, layout, frames)
   indices.copy_from(plan.split.indices)
   needed
+}
+
+fn surface_of(
+  vertices: [u8],
+  vertex_count: Int,
+  layout: Layout,
+  indices: [u32],
+  crease_degrees: F32,
+) -> Surface fails Problem {
+  from indices
+
+  angle = CreaseAngle.of(crease_degrees) else fail :bad_crease_angle
+  Surface.of(Mesh.read(used_part(vertices, vertex_count, layout), layout, indices), angle)
 }
 
 // Says what went wrong, in a line for a log.

@@ -1,7 +1,7 @@
 // Sorts corners into groups, by joining them two at a time.
 
 import graph { UnionFind }
-import ./paths { joins_back, joins_itself, joins_through, link_joins }
+import ./paths { carries_along, joins_back, joins_itself, joins_through, link_joins }
 import ./rules { Link, can_link, is_joined, is_linked, is_step }
 import ./surface { Surface }
 
@@ -157,4 +157,31 @@ pub fn Joins.groups(edit self, surface: Surface, link: Link) -> Groups {
   }
 
   Groups { of_corner, first_corners }
+}
+
+pub proof fn joined_share_group(groups: Groups, surface: Surface, link: Link, a: Int, b: Int) {
+  require groups.follows_rules(surface, link), is_joined(surface, link, :uncrowded_edges, a, b)
+  require 0 <= a < groups.of_corner.size, 0 <= b < groups.of_corner.size
+
+  claim groups.of_corner[a] == groups.of_corner[b]
+
+  prove every from: Int {
+    every to: Int {
+      if is_step(surface, link, :uncrowded_edges, from, to) {
+        can_link(surface, link, from) and can_link(surface, link, to)
+      }
+    }
+  } by {
+    unfold is_step(surface, link, :uncrowded_edges, from, to)
+    unfold is_linked(surface, link, from, to)
+  }
+
+  carries_along(
+    surface,
+    link,
+    :uncrowded_edges,
+    corner => Int(groups.of_corner.get(corner) else no_group),
+    a,
+    b,
+  )
 }

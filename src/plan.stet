@@ -4,6 +4,8 @@ import vectors { Vec3, Vec4, vec3 }
 import ./directions { average_by_group, tangent_toward }
 import ./faces { corner_angles, face_tangent }
 import ./groups { no_group }
+import ./needs { splits_enough, splits_no_more }
+import ./rules { is_fewest, keeps_apart, leaves_unseen }
 import ./smoothing { Smoothing }
 import ./split { Split }
 import ./surface { Surface }
@@ -17,14 +19,23 @@ pub type Plan { pub readonly split: Split, smoothing: Smoothing }
 pub fn Plan.of(surface: Surface) -> Plan {
   claim result.split.own_count == surface.mesh.positions.size
     and result.split.stands_for(surface.mesh.indices)
+  claim never panics
+  claim terminates
+  claim leaves_unseen(surface, result.split.indices)
+  claim keeps_apart(surface, :any_edges, result.split.indices, result.split.sources.size)
+  claim is_fewest(surface, result.split.sources.size)
 
   mesh = surface.mesh
   smoothing = Smoothing.of(surface)
 
   // Fans go first, so that an unmapped corner, which is in no patch, stays on a vertex of its fan.
   var split = Split.new(mesh.indices, u32(mesh.positions.size))
+  spec whole = split
   split.separate(smoothing.fans.of_corner)
+  spec creased = split
   split.separate(smoothing.patches.of_corner)
+  proof splits_enough(surface, smoothing, whole, creased, split)
+  proof splits_no_more(surface, smoothing, whole, creased, split)
   Plan { split, smoothing }
 }
 

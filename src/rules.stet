@@ -104,3 +104,50 @@ pub spec fn leads(
         or is_step(surface, link, route, corners[at], corners[at - 1])
     }
 }
+
+// Whether these indices, with this count of vertices, keep apart all the corners that have to be.
+// Each corner uses its own vertex or a copy. Corners only share a vertex if they did before, and
+// are joined as far as they can be.
+pub spec fn keeps_apart(surface: Surface, route: Route, indices: [u32], vertex_count: Int) -> Bool {
+  given = surface.mesh.indices
+  own_count = surface.mesh.positions.size
+  indices.size == given.size
+    and own_count <= vertex_count
+    and every a in 0..given.size {
+      indices[a] == given[a] or own_count <= indices[a] < vertex_count
+    }
+    and every a in 0..given.size {
+      every b in 0..given.size {
+        if indices[a] == indices[b] {
+          given[a] == given[b]
+            and may_share(surface, :smooth, route, a, b)
+            and may_share(surface, :seamless, route, a, b)
+        }
+      }
+    }
+}
+
+pub spec fn may_share(surface: Surface, link: Link, route: Route, a: Int, b: Int) -> Bool {
+  not can_link(surface, link, a)
+    or not can_link(surface, link, b)
+    or is_joined(surface, link, route, a, b)
+}
+
+// Whether there's no way to keep the corners apart with fewer vertices. Crowded edges count as
+// sharp here, since it isn't proved that all of their smooth pairs are found.
+pub spec fn is_fewest(surface: Surface, vertex_count: Int) -> Bool {
+  opaque
+
+  every indices: List<u32> {
+    every count: Int {
+      if keeps_apart(surface, :uncrowded_edges, indices, count) { vertex_count <= count }
+    }
+  }
+}
+
+// Whether the triangles with no area still have the indices that they were given.
+pub spec fn leaves_unseen(surface: Surface, indices: [u32]) -> Bool {
+  indices.size == surface.mesh.indices.size and every corner in 0..indices.size {
+    surface.faces[corner / 3].has_area or indices[corner] == surface.mesh.indices[corner]
+  }
+}

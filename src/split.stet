@@ -16,6 +16,29 @@ pub type Split {
   claim every vertex in 0..@own_count { @sources[vertex] == vertex }
   claim every source in @sources { source < @own_count }
   claim every index in @indices { index < @sources.size }
+  claim @own_count + @indices.size < 1 << 32 and uses_all(@indices, @own_count, @sources.size)
+
+// Whether each vertex in a range is used by some corner.
+spec fn uses_all(indices: [u32], from: Int, to: Int) -> Bool {
+  every vertex in from..to {
+    any corner in 0..indices.size { indices[corner] == vertex }
+  }
+}
+
+proof fn copies_are_few(indices: [u32], from: Int, to: Int) {
+  require from <= to, uses_all(indices, from, to)
+
+  claim to - from <= indices.size
+
+  used = indices.map(index => Int(index))
+  prove every vertex in from..to { used.has(vertex) } by {
+    prove every corner in 0..indices.size {
+      if indices[corner] == vertex { used[corner] == vertex }
+    }
+  }
+
+  pigeonhole(range_list(from, to), vertex => vertex, used)
+}
 
 pub spec fn Split.source_of(self, corner: Int) -> Int { @sources[@indices[corner]] }
 
@@ -27,8 +50,11 @@ pub spec fn Split.stands_for(self, indices: [u32]) -> Bool {
 
 pub fn Split.new(indices: [u32], vertex_count: u32) -> Split {
   proved require every index in indices { index < vertex_count }
+  proved require vertex_count + indices.size < 1 << 32
 
+  claim never panics
   claim result.own_count == vertex_count and result.stands_for(indices)
+  claim result.indices == indices and result.sources.size == vertex_count
 
   sources = List.filled_by(vertex_count, vertex => u32(vertex))
   Split { indices: copy indices, sources, own_count: vertex_count }
@@ -36,29 +62,58 @@ pub fn Split.new(indices: [u32], vertex_count: u32) -> Split {
 
 pub fn Split.vertex_count(self) -> Size { @sources.size }
 
+// Whether this is an earlier split with these groups separated, and with nothing else changed.
+pub spec fn Split.separates(self, before: Split, groups: [u32]) -> Bool {
+  count = groups.size
+  @indices.size == count
+    and before.indices.size == count
+    and before.sources.size <= @sources.size
+    // A corner stays where it is, unless it's in a group and moves to a new copy.
+    and every a in 0..count {
+      @indices[a] == before.indices[a]
+        or (groups[a] != no_group and @indices[a] >= before.sources.size)
+    }
+    // Corners in groups share a vertex just if they did before, and their group is the same.
+    and every a in 0..count {
+      every b in 0..count {
+        if groups[a] != no_group and groups[b] != no_group {
+          (@indices[a] == @indices[b])
+            == (before.indices[a] == before.indices[b] and groups[a] == groups[b])
+        }
+      }
+    }
+    // If any group used a vertex, one still does.
+    and every a in 0..count {
+      if groups[a] != no_group {
+        any keeper in 0..count {
+          groups[keeper] != no_group and @indices[keeper] == before.indices[a]
+        }
+      }
+    }
+}
+
 // Makes sure that corners in different groups use different vertices. The first group to use a
 // vertex keeps it, and each other gets one copy. A corner that's in no group stays where it is.
 pub fn Split.separate(edit self, group_of_corner: [u32]) {
   require group_of_corner.size == @indices.size
 
   spec before = old self
+  claim never panics
   claim @own_count == before.own_count and @indices.size == before.indices.size
   claim every corner in 0..@indices.size { @source_of(corner) == before.source_of(corner) }
-
-  // Corners in groups share a vertex just if they did before, and their group is the same.
-  claim every a in 0..@indices.size {
-    every b in 0..@indices.size {
-      if group_of_corner[a] != no_group and group_of_corner[b] != no_group {
-        (@indices[a] == @indices[b])
-          == (before.indices[a] == before.indices[b] and group_of_corner[a] == group_of_corner[b])
-      }
-    }
-  }
+  claim @separates(before, group_of_corner)
 
   var keepers = List.filled(@sources.size, no_group), copies = Map<(u32, u32), u32>()
   spec var keys = List<(u32, u32)>()
   for corner, group in group_of_corner {
     invariant keepers.size == before.sources.size and @sources.size == keepers.size + keys.size
+    invariant copies.size == keys.size and uses_all(@indices, @own_count, @sources.size)
+
+    // A vertex's keeper is the group of a corner that's still on it.
+    invariant every vertex, keeper in keepers {
+      keeper == no_group
+        or any done in 0..corner { group_of_corner[done] == keeper and @indices[done] == vertex }
+    }
 
     // Each copy was made for one vertex and group, which `keys` remembers.
     invariant every key, added in copies {
@@ -85,6 +140,7 @@ pub fn Split.separate(edit self, group_of_corner: [u32]) {
     if keepers[vertex] == no_group { keepers[vertex] = group }
     if keepers[vertex] == group { continue }
 
+    proof copies_are_few(@indices, @own_count, @sources.size)
     next = u32(@sources.size)
     @indices[corner] = copies.get_or_insert((vertex, group), next)
     if @indices[corner] == next {

@@ -1,0 +1,197 @@
+// Lemmas which show that separating the fans, and then the patches, makes just the copies that are
+// needed.
+
+import ./groups { joined_share_group, no_group }
+import ./rules { is_fewest, keeps_apart, leaves_unseen }
+import ./smoothing { Smoothing }
+import ./split { Split }
+import ./surface { Surface }
+
+spec fn are_stages(
+  surface: Surface,
+  smoothing: Smoothing,
+  whole: Split,
+  creased: Split,
+  last: Split,
+) -> Bool {
+  smoothing.follows_rules(surface)
+    and whole.indices == surface.mesh.indices
+    and whole.sources.size == surface.mesh.positions.size
+    and last.own_count == surface.mesh.positions.size
+    and creased.separates(whole, smoothing.fans.of_corner)
+    and last.separates(creased, smoothing.patches.of_corner)
+}
+
+pub proof fn splits_enough(
+  surface: Surface,
+  smoothing: Smoothing,
+  whole: Split,
+  creased: Split,
+  last: Split,
+) {
+  require are_stages(surface, smoothing, whole, creased, last),
+    last.stands_for(surface.mesh.indices)
+
+  claim leaves_unseen(surface, last.indices)
+  claim keeps_apart(surface, :any_edges, last.indices, last.sources.size)
+
+  prove every a in 0..last.indices.size {
+    every b in 0..last.indices.size {
+      if last.indices[a] == last.indices[b] { creased.indices[a] == creased.indices[b] }
+    }
+  }
+}
+
+pub proof fn splits_no_more(
+  surface: Surface,
+  smoothing: Smoothing,
+  whole: Split,
+  creased: Split,
+  last: Split,
+) {
+  require are_stages(surface, smoothing, whole, creased, last)
+
+  claim is_fewest(surface, last.sources.size)
+
+  prove every rival: List<u32> {
+    every count: Int {
+      if keeps_apart(surface, :uncrowded_edges, rival, count) { last.sources.size <= count }
+    }
+  } by {
+    needs_as_many(surface, smoothing, whole, creased, last, rival, count)
+  }
+
+  unfold is_fewest(surface, last.sources.size)
+}
+
+// Each of our vertices has a different counterpart among a rival's, so the rival has as many.
+proof fn needs_as_many(
+  surface: Surface,
+  smoothing: Smoothing,
+  whole: Split,
+  creased: Split,
+  last: Split,
+  rival: [u32],
+  count: Int,
+) {
+  require are_stages(surface, smoothing, whole, creased, last)
+  require keeps_apart(surface, :uncrowded_edges, rival, count)
+
+  claim last.sources.size <= count
+
+  prove every v in 0..last.sources.size { 0 <= counterpart(smoothing, last, rival, v) < count }
+  prove every v in 0..last.sources.size {
+    every w in 0..v {
+      counterpart(smoothing, last, rival, v) != counterpart(smoothing, last, rival, w)
+    }
+  } by {
+    counterparts_differ(surface, smoothing, whole, creased, last, rival, count, v, w)
+  }
+
+  pigeonhole_in_range(
+    range_list(0, last.sources.size),
+    v => counterpart(smoothing, last, rival, v),
+    0,
+    count,
+  )
+}
+
+proof fn counterparts_differ(
+  surface: Surface,
+  smoothing: Smoothing,
+  whole: Split,
+  creased: Split,
+  last: Split,
+  rival: [u32],
+  count: Int,
+  v: Int,
+  w: Int,
+) {
+  require are_stages(surface, smoothing, whole, creased, last)
+  require keeps_apart(surface, :uncrowded_edges, rival, count), 0 <= w < v < last.sources.size
+
+  claim counterpart(smoothing, last, rival, v) != counterpart(smoothing, last, rival, w)
+
+  (fans, patches) = (smoothing.fans, smoothing.patches)
+  decider_is_on(surface, smoothing, whole, creased, last, v)
+  decider_is_on(surface, smoothing, whole, creased, last, w)
+  if decider(smoothing, last, v) is some(a)
+      and decider(smoothing, last, w) is some(b)
+      and rival[a] == rival[b] {
+    joined_share_group(fans, surface, :smooth, a, b)
+    prove creased.indices[a] == creased.indices[b]
+    if patches.of_corner[a] != no_group and patches.of_corner[b] != no_group {
+      joined_share_group(patches, surface, :seamless, a, b)
+    }
+
+    prove last.indices[a] == last.indices[b]
+  }
+}
+
+proof fn decider_is_on(
+  surface: Surface,
+  smoothing: Smoothing,
+  whole: Split,
+  creased: Split,
+  last: Split,
+  vertex: Int,
+) {
+  require are_stages(surface, smoothing, whole, creased, last), 0 <= vertex < last.sources.size
+
+  spec (fan_of, patch_of) = (smoothing.fans.of_corner, smoothing.patches.of_corner)
+  claim if decider(smoothing, last, vertex) is some(corner) {
+    0 <= corner < last.indices.size
+      and last.indices[corner] == vertex
+      and fan_of[corner] != no_group
+  }
+
+  // A decider with no patch is on a vertex that no patch ever used.
+  claim if decider(smoothing, last, vertex) is some(corner) and patch_of[corner] == no_group {
+    creased.indices[corner] == vertex and every other in 0..last.indices.size {
+      patch_of[other] == no_group or creased.indices[other] != vertex
+    }
+  }
+
+  claim if decider(smoothing, last, vertex) is none {
+    vertex < last.own_count and every other in 0..last.indices.size {
+      fan_of[other] == no_group or whole.indices[other] != vertex
+    }
+  }
+}
+
+// The rival's vertex for the corner that decides what this one of ours holds. A vertex with no such
+// corner is one of the caller's, which the rival keeps too.
+spec fn counterpart(smoothing: Smoothing, last: Split, rival: [u32], vertex: Int) -> Int {
+  if decider(smoothing, last, vertex) is some(corner) {
+    Int(rival.get(corner) else 0)
+  } else {
+    vertex
+  }
+}
+
+// A corner on this vertex that's in a patch, or failing that, in a fan.
+spec fn decider(smoothing: Smoothing, last: Split, vertex: Int) -> Int? {
+  user(last.indices, smoothing.patches.of_corner, vertex, last.indices.size)
+    else user(last.indices, smoothing.fans.of_corner, vertex, last.indices.size)
+}
+
+// The last of the first `count` corners that uses this vertex and has a group.
+spec fn user(indices: [u32], groups: [u32], vertex: Int, count: Int) -> Int? {
+  claim match result {
+    some(corner) => 0 <= corner < count and is_user(indices, groups, vertex, corner)
+    none => every corner in 0..count { not is_user(indices, groups, vertex, corner) }
+  }
+
+  if count <= 0 { return none }
+  if is_user(indices, groups, vertex, count - 1) {
+    count - 1
+  } else {
+    user(indices, groups, vertex, count - 1)
+  }
+}
+
+spec fn is_user(indices: [u32], groups: [u32], vertex: Int, corner: Int) -> Bool {
+  0 <= corner < min(indices.size, groups.size)
+    and indices[corner] == vertex
+    and groups[corner] != no_group
+}

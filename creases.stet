@@ -2,6 +2,7 @@
 
 pub module
 
+import ./src/frames { frames_of }
 import ./src/layout as layouts
 import ./src/mesh { Mesh, used_part }
 import ./src/plan { Plan }
@@ -92,7 +93,7 @@ export fn shade(
   plan = Plan.of(surface)
   needed = plan.split.vertex_count()
   if needed > layout.capacity(vertices) { fail :needs_capacity(needed) }
-  frames = plan.frames(surface)
+  frames = frames_of(plan, surface)
 
   // Nothing from here on fails or allocates, so even a lack of memory leaves the buffers alone.
   append_copies(edit vertices, plan.split, layout.stride)

@@ -63,8 +63,10 @@ fn mapping_of(mesh: Mesh, triangle: Size) -> Mapping {
   if area > 0 { :upright } else if area < 0 { :mirrored } else { :unmapped }
 }
 
-// The unit vector along a mapped face in which u grows and v stays the same.
+// The unit vector along a face in which u grows and v stays the same. An unmapped face has none.
 pub fn face_tangent(mesh: Mesh, triangle: Size, mapping: Mapping) -> Vec3<F64> {
+  if mapping == :unmapped { return Vec3.zero() }
+
   [a, b, c] = mesh.triangle(triangle)
   [uv_a, uv_b, uv_c] = mesh.uv_triangle(triangle)
   along = ((b - a) * (uv_c.y - uv_a.y) - (c - a) * (uv_b.y - uv_a.y)).normalize_or_zero()
@@ -73,8 +75,14 @@ pub fn face_tangent(mesh: Mesh, triangle: Size, mapping: Mapping) -> Vec3<F64> {
 
 // The angle at each corner, in radians.
 pub fn corner_angles(mesh: Mesh) -> List<F64> {
+  claim never panics
+  claim terminates
+  claim result.size == mesh.indices.size
+
   var angles = List<F64>()
   for triangle in 0..mesh.triangle_count() {
+    invariant angles.size == 3 * triangle
+
     [a, b, c] = mesh.triangle(triangle)
     twice_area = (b - a).cross(c - a).length()
     angles.push(twice_area.atan2((b - a).dot(c - a)))

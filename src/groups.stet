@@ -185,3 +185,36 @@ pub proof fn joined_share_group(groups: Groups, surface: Surface, link: Link, a:
     b,
   )
 }
+
+// A patch is never partly mirrored.
+pub proof fn patch_has_one_mapping(patches: Groups, surface: Surface, corner: Int) {
+  require patches.only_has_joined(surface, :seamless)
+  require 0 <= corner < patches.of_corner.size, patches.of_corner[corner] != no_group
+
+  spec first = patches.first_corners[patches.of_corner[corner]]
+  claim surface.faces[first / 3].mapping == surface.faces[corner / 3].mapping
+
+  prove every from: Int {
+    every to: Int {
+      if is_step(surface, :seamless, :any_edges, from, to) {
+        mapping_label(surface, from) == mapping_label(surface, to)
+      }
+    }
+  } by {
+    unfold is_step(surface, :seamless, :any_edges, from, to)
+    unfold is_linked(surface, :seamless, from, to)
+  }
+
+  carries_along(
+    surface,
+    :seamless,
+    :any_edges,
+    other => mapping_label(surface, other),
+    corner,
+    first,
+  )
+}
+
+spec fn mapping_label(surface: Surface, corner: Int) -> Int {
+  if surface.faces.get(corner / 3) is some(face) { Int(face.mapping) } else { -1 }
+}

@@ -150,12 +150,46 @@ pub fn Split.separate(edit self, group_of_corner: [u32]) {
   }
 }
 
+// Whether no vertex is used by two groups.
+pub spec fn Split.has_separated(self, groups: [u32]) -> Bool {
+  groups.size == @indices.size and every a in 0..groups.size {
+    every b in 0..groups.size {
+      if @indices[a] == @indices[b] and groups[a] != no_group and groups[b] != no_group {
+        groups[a] == groups[b]
+      }
+    }
+  }
+}
+
 // Returns the group of each vertex, for groups that have been separated.
 pub fn Split.groups_by_vertex(self, group_of_corner: [u32]) -> List<u32> {
   require group_of_corner.size == @indices.size
+  proved require @has_separated(group_of_corner)
+
+  claim never panics
+  claim result.size == @sources.size
+  claim every corner, group in group_of_corner {
+    group == no_group or result[@indices[corner]] == group
+  }
+
+  claim every vertex, group in result {
+    group == no_group or any corner in 0..@indices.size {
+      @indices[corner] == vertex and group_of_corner[corner] == group
+    }
+  }
 
   var of_vertex = List.filled(@sources.size, no_group)
   for corner, group in group_of_corner {
+    invariant of_vertex.size == @sources.size
+    invariant every done in 0..corner {
+      group_of_corner[done] == no_group or of_vertex[@indices[done]] == group_of_corner[done]
+    }
+
+    invariant every vertex, found in of_vertex {
+      found == no_group
+        or any done in 0..corner { @indices[done] == vertex and group_of_corner[done] == found }
+    }
+
     if group != no_group { of_vertex[@indices[corner]] = group }
   }
 

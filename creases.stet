@@ -2,14 +2,18 @@
 
 pub module
 
+import vectors { vec3 }
 import ./src/frames { frames_of }
 import ./src/layout as layouts
 import ./src/mesh { Mesh, used_part }
 import ./src/plan { Plan }
 import ./src/problem as problems
-import ./src/rules { is_fewest, keeps_apart, leaves_unseen }
+import ./src/results {
+  averages_are_shared, has_averages, has_own_handedness, read_frames, shares_frames,
+}
+import ./src/rules { is_fewest, is_unseen, keeps_apart, leaves_unseen }
 import ./src/surface { CreaseAngle, Surface }
-import ./src/writing { append_copies, has_same_data, store_frames }
+import ./src/writing { append_copies, frame_in, has_same_data, store_frames }
 
 pub type Layout = layouts.Layout
 pub type TextureLayout = layouts.TextureLayout
@@ -69,6 +73,33 @@ export fn shade(
   claim if succeeds { leaves_unseen(given, indices) }
   claim if succeeds { keeps_apart(given, :any_edges, indices, result) }
 
+  // Each corner is given the average of the faces that are joined to it, and of no others.
+  claim if succeeds { has_averages(given, read_frames(vertices, layout, indices)) }
+
+  // Faces that are joined share a normal, and a tangent too if there's no seam between them.
+  claim if succeeds { shares_frames(given, read_frames(vertices, layout, indices)) }
+
+  // No face's texture is flipped by a neighbor's.
+  claim if succeeds {
+    has_own_handedness(given, read_frames(vertices, layout, indices))
+  }
+
+  // A vertex that's never seen still gets a normal, and one that isn't used at all is left alone.
+  claim if succeeds {
+    every vertex in indices {
+      if is_unseen(given, indices, vertex) {
+        frame_in(vertices.chunk(vertex, stride), layout).normal == vec3(0, 0, 1)
+      }
+    }
+  }
+
+  claim if succeeds {
+    every vertex in 0..vertex_count {
+      indices.has(u32(vertex))
+        or vertices.chunk(vertex, stride) == (old vertices).chunk(vertex, stride)
+    }
+  }
+
   // Every copy is needed.
   claim if succeeds { is_fewest(given, result) }
   claim every needed: Size {
@@ -98,6 +129,11 @@ export fn shade(
   // Nothing from here on fails or allocates, so even a lack of memory leaves the buffers alone.
   append_copies(edit vertices, plan.split, layout.stride)
   store_frames(edit vertices, layout, frames)
+  proof averages_are_shared(
+    surface,
+    plan.smoothing,
+    read_frames(vertices, layout, plan.split.indices),
+  )
   indices.copy_from(plan.split.indices)
   needed
 }

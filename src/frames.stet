@@ -5,6 +5,7 @@ import ./directions { average, average_by_group, tangent_toward }
 import ./faces { Mapping, corner_angles }
 import ./groups { no_group, patch_has_one_mapping }
 import ./plan { Plan }
+import ./rules { is_unseen }
 import ./smoothing { Smoothing }
 import ./surface { Surface }
 import ./writing { Frame }
@@ -70,6 +71,12 @@ pub fn frames_of(plan: Plan, surface: Surface) -> List<Frame?> {
       and is_tangent_of(frame.tangent, surface, plan.smoothing, corner)
   }
 
+  claim every corner in 0..indices.size {
+    if is_unseen(surface, indices, indices[corner]) and result[indices[corner]] is some(frame) {
+      frame.normal == vec3(0, 0, 1)
+    }
+  }
+
   Smoothing { fans, patches } = plan.smoothing
   angles = corner_angles(surface.mesh)
   normals = average_by_group(surface, fans, :smooth, angles)
@@ -87,6 +94,10 @@ pub fn frames_of(plan: Plan, surface: Surface) -> List<Frame?> {
         is_normal_of(frame.normal, surface, plan.smoothing, other)
           and is_tangent_of(frame.tangent, surface, plan.smoothing, other)
       }
+    }
+
+    invariant every at, made in frames {
+      if made is some(frame) and fan_of_vertex[at] == no_group { frame.normal == vec3(0, 0, 1) }
     }
 
     if frames[vertex] is not none { continue }

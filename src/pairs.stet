@@ -3,6 +3,7 @@
 import ./faces { Mapping }
 import ./groups { Joins }
 import ./mesh { Mesh }
+import ./paths { seamless_is_smooth }
 import ./rules { Link, following, is_linked, leave_by_one_edge, position, uv }
 import ./side { Side }
 import ./surface { Surface, exact_key }
@@ -80,13 +81,6 @@ pub fn join_sides(edit joins: Joins, a: Side, b: Side, surface: Surface, link: L
   proof seamless_is_smooth(surface, link, a.start(), following(b.start()))
   joins.add(a.low_corner, b.low_corner, surface, link)
   joins.add(a.high_corner, b.high_corner, surface, link)
-}
-
-pub proof fn seamless_is_smooth(surface: Surface, link: Link, a: Int, b: Int) {
-  claim if is_linked(surface, link, a, b) { is_linked(surface, :smooth, a, b) }
-
-  unfold is_linked(surface, link, a, b)
-  unfold is_linked(surface, :smooth, a, b)
 }
 
 pub proof fn ends_of(side: Side, surface: Surface) {

@@ -3,7 +3,8 @@
 
 import ./edges { are_all_sides }
 import ./groups { Joins }
-import ./pairs { judges_edges, links, seamless_is_smooth }
+import ./pairs { judges_edges, links }
+import ./paths { seamless_is_smooth }
 import ./rules { Link, can_link, following, is_linked, is_step, leave_by_one_edge, preceding }
 import ./side { Side }
 import ./surface { Surface }

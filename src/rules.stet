@@ -151,3 +151,8 @@ pub spec fn leaves_unseen(surface: Surface, indices: [u32]) -> Bool {
     surface.faces[corner / 3].has_area or indices[corner] == surface.mesh.indices[corner]
   }
 }
+
+// Whether no triangle with an area uses this vertex.
+pub spec fn is_unseen(surface: Surface, indices: [u32], vertex: Int) -> Bool {
+  every corner, index in indices { index != vertex or not can_link(surface, :smooth, corner) }
+}

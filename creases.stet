@@ -3,7 +3,7 @@
 pub module
 
 import vectors { vec3 }
-import ./src/frames { frames_of }
+import ./src/frames { frames_of, normal_is_broken }
 import ./src/layout as layouts
 import ./src/mesh { Mesh, used_part }
 import ./src/plan { Plan }
@@ -33,6 +33,10 @@ export fn shade(
   crease_degrees: F32,
 ) -> Size fails Problem {
   spec stride = Int(layout.stride)
+
+  // No input can fail a guard, or keep the call from ending.
+  claim never panics except [normal_is_broken]
+  claim terminates
 
   // A call that's refused changes nothing.
   claim if fails { vertices == old vertices and indices == old indices }
@@ -152,4 +156,8 @@ fn surface_of(
 }
 
 // Says what went wrong, in a line for a log.
-export fn describe(problem: Problem) -> Text { "{problem}" }
+export fn describe(problem: Problem) -> Text {
+  claim never panics
+
+  "{problem}"
+}

@@ -119,5 +119,9 @@ pub fn Mesh.uv_triangle(self, number: Size) -> [Vec2<F64>; 3] {
 
 // The corner that follows this one around its triangle.
 pub fn next_corner(corner: u32) -> u32 {
+  require corner < u32.max_value()
+
+  claim never panics
+
   if corner % 3 == 2 { corner - 2 } else { corner + 1 }
 }

@@ -105,6 +105,16 @@ pub proof fn points_are_positions(surface: Surface, a: Int, b: Int) {
   keys_are_exact(p.z, q.z)
 }
 
+proof fn uv_keys_are_exact(surface: Surface, a: u32, b: u32) {
+  require surface.mesh.has_texture(), a < surface.mesh.indices.size, b < surface.mesh.indices.size
+
+  claim (uv_key(surface.mesh, a) == uv_key(surface.mesh, b)) == (uv(surface, a) == uv(surface, b))
+
+  (p, q) = (uv(surface, a), uv(surface, b))
+  keys_are_exact(p.x, q.x)
+  keys_are_exact(p.y, q.y)
+}
+
 proof fn keys_are_exact(a: F32, b: F32) {
   require a.is_finite(), b.is_finite()
 
@@ -136,6 +146,11 @@ pub proof fn judges_seams(a: Side, b: Side, surface: Surface) {
   ends_of(a, surface)
   ends_of(b, surface)
   judges_smoothness(a, b, surface)
+  if surface.mesh.has_texture() {
+    uv_keys_are_exact(surface, a.low_corner, b.low_corner)
+    uv_keys_are_exact(surface, a.high_corner, b.high_corner)
+  }
+
   unfold share_texture(a, b, surface)
   unfold is_linked(surface, :smooth, a.start(), following(b.start()))
   unfold is_linked(surface, :seamless, a.start(), following(b.start()))

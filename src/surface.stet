@@ -51,9 +51,21 @@ pub fn Surface.of(take mesh: Mesh, angle: CreaseAngle) -> Surface {
 
 pub fn Surface.corner_count(self) -> Size { @mesh.indices.size }
 
-pub fn Surface.face_at(self, corner: Size) -> Face { @faces[corner / 3] }
+pub fn Surface.face_at(self, corner: Size) -> Face {
+  require corner < @mesh.indices.size
 
-pub fn Surface.point_at(self, corner: Size) -> u32 { @points[@mesh.indices[corner]] }
+  claim never panics
+
+  @faces[corner / 3]
+}
+
+pub fn Surface.point_at(self, corner: Size) -> u32 {
+  require corner < @mesh.indices.size
+
+  claim never panics
+
+  @points[@mesh.indices[corner]]
+}
 
 // Returns each vertex's point, which is the number of the first vertex with its position.
 fn number_points(positions: [Vec3<F32>]) -> List<u32> {

@@ -133,6 +133,10 @@ export fn shade(
   // Nothing from here on fails or allocates, so even a lack of memory leaves the buffers alone.
   append_copies(edit vertices, plan.split, layout.stride)
   store_frames(edit vertices, layout, frames)
+  prove every vertex, source in plan.split.sources {
+    has_same_data(vertices.chunk(vertex, stride), (old vertices).chunk(source, stride), layout)
+  }
+
   proof averages_are_shared(
     surface,
     plan.smoothing,
@@ -150,6 +154,13 @@ fn surface_of(
   crease_degrees: F32,
 ) -> Surface fails Problem {
   from indices
+
+  // The claims above are about this surface, so it has to be the caller's.
+  claim if succeeds {
+    result.mesh.indices == indices
+      and result.mesh.is_unpacked_from(vertices[..vertex_count * layout.stride], layout)
+      and identical(some(result.angle), CreaseAngle.of(crease_degrees))
+  }
 
   angle = CreaseAngle.of(crease_degrees) else fail :bad_crease_angle
   Surface.of(Mesh.read(used_part(vertices, vertex_count, layout), layout, indices), angle)

@@ -31,28 +31,31 @@ pub fn used_part(vertices: [u8], vertex_count: Int, layout: Layout) -> [u8] fail
   vertices[..vertex_count * layout.stride]
 }
 
+// Whether the mesh has just these vertices' positions and texture coordinates.
+pub spec fn Mesh.is_unpacked_from(self, vertices: [u8], layout: Layout) -> Bool {
+  require layout.is_valid()
+
+  count = vertices.size / layout.stride
+  @positions.size == count
+    and @uvs.size == (if layout.texture is none { 0 } else { count })
+    and every vertex in 0..count {
+      bytes = vertices.chunk(vertex, layout.stride)
+      identical(@positions[vertex], load_vec3(bytes, layout.position))
+        and if layout.texture is some(texture) {
+          identical(@uvs[vertex], load_vec2(bytes, texture.uv))
+        } else {
+          true
+        }
+    }
+}
+
 pub fn Mesh.read(vertices: [u8], layout: Layout, indices: [u32]) -> Mesh fails Problem {
   from indices
   require layout.is_valid()
 
   spec count = vertices.size / layout.stride
-  claim if succeeds { result.positions.size == count and result.indices == indices }
   claim if succeeds {
-    every vertex in 0..count {
-      identical(
-        result.positions[vertex],
-        load_vec3(vertices.chunk(vertex, layout.stride), layout.position),
-      )
-    }
-  }
-
-  claim if succeeds {
-    match layout.texture {
-      some(texture) => result.uvs.size == count and every vertex in 0..count {
-        identical(result.uvs[vertex], load_vec2(vertices.chunk(vertex, layout.stride), texture.uv))
-      }
-      none => result.uvs.is_empty()
-    }
+    result.is_unpacked_from(vertices, layout) and result.indices == indices
   }
 
   // Every mesh that's well formed is accepted, and no other.

@@ -13,6 +13,8 @@ const slack_degrees = 0.01
 pub type CreaseAngle { pub readonly min_cosine: F64 }
 
 pub fn CreaseAngle.of(degrees: F32) -> CreaseAngle? {
+  claim (result is not none) == (0 <= degrees <= 180)
+
   if not 0 <= degrees <= 180 { return none }
 
   limit = F64(degrees) + slack_degrees
@@ -42,7 +44,7 @@ pub type Surface {
 pub fn Surface.of(take mesh: Mesh, angle: CreaseAngle) -> Surface {
   from mesh
   claim never panics
-  claim identical(result.mesh, mesh)
+  claim identical(result.mesh, mesh) and identical(result.angle, angle)
 
   faces = faces_of(mesh)
   points = number_points(mesh.positions)

@@ -4,10 +4,6 @@
 - **Should the limit of 179.99 degrees apply in the texture too?** It doesn't. A triangle has no area
   in the texture only if that's exactly zero, so texture coordinates that were in a line until they
   were rounded still give a tangent, and may count as mirrored.
-- **Should an extremely thin needle's normal be more exact?** A normal is worked out from a triangle's
-  first corner. If that's the tip of a needle that's over about 10¹¹ times as long as it's wide, the
-  normal may be off, and from about 10¹⁶ the needle may count as having no area. Mending that would
-  change the answers for meshes with no triangle in a line.
 
 ## Rules that must always hold
 1. My model keeps its shape. Every triangle keeps its order and its exact corner positions, and each
@@ -47,6 +43,7 @@
   gets the normal (0, 0, 1).
 - A triangle with no area in the texture joins no tangents, and needs no copy for one. A vertex that
   only such triangles use gets some tangent at right angles to its normal, with a w of 1.
+- A needle is a real face however long it is, and whichever of its corners is first.
 - A position or texture coordinate that's infinite or NaN is refused, if a triangle uses it.
 - A layout is refused if a field sticks out of the vertex, or the normal or tangent overlaps a field.
 - Shading a mesh again at the same angle changes nothing.

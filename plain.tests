@@ -1,6 +1,7 @@
 // A slow and obvious version of the rules, which shares no code with the library, and tests that
 // compare the two on tangled meshes.
 
+import math { tau }
 import random
 import vectors { Vec2, Vec3, vec2, vec3 }
 import ./creases { Layout, TextureLayout, shade }
@@ -27,7 +28,14 @@ fn Corner.edge(self, to: Size) -> Vec3<F64> { @points[to] - @points[0] }
 
 fn Corner.uv_edge(self, to: Size) -> Vec2<F64> { @uvs[to] - @uvs[0] }
 
-fn Corner.normal(self) -> Vec3<F64> { @edge(1).cross(@edge(2)).normalize_or_zero() }
+// This is taken at the corner with the shortest sides, since a needle's long ones are nearly
+// parallel.
+fn Corner.normal(self) -> Vec3<F64> {
+  [a, b, c] = @points
+  sides = [(b - a, c - a), (c - b, a - b), (a - c, b - c)]
+  (one, other) = sides.min_by(((u, v)) => u.length() * v.length()) else panic("there are three")
+  one.cross(other).normalize_or_zero()
+}
 
 fn Corner.has_area(self) -> Bool {
   [a, b, c] = @points
@@ -157,6 +165,22 @@ fn book(seed: u64) -> Model {
   model
 }
 
+// Many triangles on one short edge that lies any way, with their tips up to 10^`digits` times as
+// far.
+fn sheaf(seed: u64, digits: Int) -> Model {
+  var rng = random.new(seed)
+  var model = Model { vertices: [[0, 0, 0, 0, 0], [0, 0, 1, 0, 1]], indices: [] }
+  for _ in 0..3 + rng.below(30) {
+    turn = tau * rng.float()
+    tip = vec2(turn.cos(), turn.sin()) * 10.0.powi(rng.below(digits + 1))
+    number = u32(model.vertices.size)
+    model.vertices.push([F32(tip.x), F32(tip.y), 0, F32(rng.below(3) - 1), 0])
+    model.scatter(if rng.below(2) == 0 { [0, 1, number] } else { [1, 0, number] }, edit rng)
+  }
+
+  model.turned(seed)
+}
+
 type Degrees = u8 where it <= 180
 
 test "normals, tangents and copies agree with the plain version" (seed: u64, degrees: Degrees) {
@@ -223,6 +247,29 @@ fn expect_agreement(model: Model, degrees: Degrees, layout: Layout) {
   var count = model.vertices.size
   creased = with_copies(model.indices, fan_of, edit count)
   expect actual.indices == with_copies(creased, patch_of, edit count)
+}
+
+// The proofs stop at crowded edges, where the library only tries some of the pairs.
+test "smooth faces on a crowded edge share their frames, however thin the others are" (
+  seed: u64,
+  degrees: Degrees,
+) {
+  expect_sharing(sheaf(seed, digits: each(0, 8, 18, 37)), degrees)
+}
+
+test "needles on an edge don't come between two ordinary faces" {
+  expect_sharing(sheaf(3124810675052419552, digits: 18), 43)
+}
+
+fn expect_sharing(model: Model, degrees: Degrees) {
+  corners = corners_of(model)
+  actual = shaded(model, F32(degrees))
+  for i, a in corners {
+    for j, b in corners {
+      if is_smooth(a, b, F64(degrees)) { expect actual.normal(i) == actual.normal(j) }
+      if is_seamless(a, b, F64(degrees)) { expect actual.tangent(i) == actual.tangent(j) }
+    }
+  }
 }
 
 // Which corners are in a line is settled on the grid, where it's exact and needs no limit.

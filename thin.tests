@@ -137,10 +137,27 @@ test "the limit is the same however a triangle is turned, and however long its s
   tip = vec2(degrees.to_radians().cos(), degrees.to_radians().sin()) * other
   vertices: List<[F32; 5]> = [[0; 5], [F32(one), 0, 0, 0, 0], [F32(tip.x), F32(tip.y), 0, 0, 0]]
 
-  // A real face's normal is worked out from its first corner, which is too coarse at a far tip.
-  first = u32(if degrees > 179.99 or 1e-8 < one / other < 1e8 { each(0..3) } else { 0 })
+  first = u32(each(0..3))
   model = Model { vertices, indices: [first, (first + 1) % 3, (first + 2) % 3] }.turned(seed)
   expect (shaded(model, 30, untextured).normal(0) == vec3(0, 0, 1)) == (degrees > 179.99)
+}
+
+test "a needle is shaded the same whichever corner is first, however long it is" (seed: u64) {
+  // The needle is folded up from the edge that it shares with an ordinary face.
+  far = F32(10.0.powi(each(3, 8, 9, 10, 13, 16, 20, 37)))
+  vertices: List<[F32; 5]> = [
+    [0, 0, 0, 0, 0],
+    [0, 1, 0, 0.25, 1],
+    [far, 0, far / 4, 1, 0.25],
+    [-1, 0, 0, -1, 0],
+  ]
+  from_base = shaded(Model { vertices, indices: [0, 1, 3, 0, 2, 1] }.turned(seed), 30)
+  from_tip = shaded(Model { vertices, indices: [0, 1, 3, 2, 1, 0] }.turned(seed), 30)
+  expect from_base.vertex_count == 4 and from_tip.vertex_count == 4
+  for (corner, same) in [(3, 5), (4, 3), (5, 4)] {
+    expect is_close(from_base.normal(corner), from_tip.normal(same))
+    expect is_close(from_base.tangent(corner), from_tip.tangent(same))
+  }
 }
 
 test "a long thin bar and a small box far away have six flat sides" {

@@ -1,7 +1,7 @@
 // Works out which way each triangle faces, and how its texture lies. The arithmetic is in F64,
 // where no product of the caller's F32s overflows or vanishes, so a model's scale doesn't matter.
 
-import vectors { Vec3 }
+import vectors { Vec2, Vec3 }
 import ./mesh { Mesh }
 
 // Rounding leaves corners that were in a line with a tiny area, which may face any way. So a
@@ -10,6 +10,9 @@ const widest_degrees = 179.99
 
 // At that angle, a side leaves the line of the one before it with this slope.
 const straight_slope = (180 - widest_degrees).to_radians().tan()
+
+// Seen from a corner whose sides part with less than this slope, rounding would show in a normal.
+const tip_slope = 1e-9
 
 // How a texture looks from a face's front. A face is unmapped if it has no area, either in space or
 // in the texture.
@@ -45,7 +48,19 @@ fn normal_of(a: Vec3<F64>, b: Vec3<F64>, c: Vec3<F64>) -> Vec3<F64>? {
     return none
   }
 
-  (b - a).cross(c - a).normalize()
+  area_vector(a, b, c).normalize()
+}
+
+// Points out of the triangle's front, and is as long as twice its area.
+inline fn area_vector(a: Vec3<F64>, b: Vec3<F64>, c: Vec3<F64>) -> Vec3<F64> {
+  if is_far_tip(a, b, c) { (c - b).cross(a - b) } else { (b - a).cross(c - a) }
+}
+
+// Whether a is the tip of a needle that has to be measured from its base instead.
+inline fn is_far_tip(a: Vec3<F64>, b: Vec3<F64>, c: Vec3<F64>) -> Bool {
+  across = (b - a).cross(c - a)
+  limit = tip_slope * (b - a).dot(c - a)
+  across.dot(across) < limit * limit
 }
 
 // Whether the angle between a side and the next is over the limit. Each corner is judged by its own
@@ -69,8 +84,23 @@ pub fn face_tangent(mesh: Mesh, triangle: Size, mapping: Mapping) -> Vec3<F64> {
 
   [a, b, c] = mesh.triangle(triangle)
   [uv_a, uv_b, uv_c] = mesh.uv_triangle(triangle)
-  along = ((b - a) * (uv_c.y - uv_a.y) - (c - a) * (uv_b.y - uv_a.y)).normalize_or_zero()
+  along = if is_far_tip(a, b, c) {
+    along_u(c - b, a - b, uv_c - uv_b, uv_a - uv_b)
+  } else {
+    along_u(b - a, c - a, uv_b - uv_a, uv_c - uv_a)
+  }
+
   if mapping == :mirrored { -along } else { along }
+}
+
+// Takes the two sides of one corner, in space and then in the texture.
+inline fn along_u(
+  one: Vec3<F64>,
+  other: Vec3<F64>,
+  uv_one: Vec2<F64>,
+  uv_other: Vec2<F64>,
+) -> Vec3<F64> {
+  (one * uv_other.y - other * uv_one.y).normalize_or_zero()
 }
 
 // The angle at each corner, in radians.
@@ -84,7 +114,7 @@ pub fn corner_angles(mesh: Mesh) -> List<F64> {
     invariant angles.size == 3 * triangle
 
     [a, b, c] = mesh.triangle(triangle)
-    twice_area = (b - a).cross(c - a).length()
+    twice_area = area_vector(a, b, c).length()
     angles.push(twice_area.atan2((b - a).dot(c - a)))
     angles.push(twice_area.atan2((c - b).dot(a - b)))
     angles.push(twice_area.atan2((a - c).dot(b - c)))

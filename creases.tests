@@ -75,6 +75,12 @@ test "faces that cancel out take the first one's normal" {
 
 test describe {
   :needs_capacity(24) => "the buffer needs room for 24 vertices"
+  :bad_crease_angle   => "the crease angle isn't from 0 to 180 degrees"
+  :bad_layout         => "the layout's fields overlap, or don't fit in its stride"
+  :bad_vertex_count   => "the vertex count doesn't fit the buffer"
+  :partial_triangle   => "the index count isn't a multiple of three"
+  :too_large          => "the mesh is too large for 32-bit indices"
+  :bad_index(7)       => "the index at 7 isn't one of the vertices"
   :not_finite(3)      => "vertex 3 has a number that isn't finite"
 }
 

@@ -364,6 +364,30 @@ test "every corner gets a usable frame, whatever the numbers" (seed: u64, degree
     }
   }
 
+  expect_usable_frames(model, degrees)
+}
+
+// A normal that came out as zero or NaN would be the one panic that the proofs allow.
+test "every corner gets a usable frame, when tiny and huge numbers are mixed" (
+  seed: u64,
+  degrees: Degrees,
+) {
+  var model = each(tangle(seed), sheaf(seed, digits: 37)), rng = random.new(~seed)
+  scales = List.filled_by(1 + rng.below(3), _ => 10.0.powi(rng.below(85) - 46))
+  for edit vertex in model.vertices {
+    for edit number in vertex {
+      if rng.below(3) > 0 {
+        number = F32((2 * rng.float() - 1) * scales[rng.below(scales.size)])
+      }
+    }
+  }
+
+  // At 180 degrees, the two sides of a sheet cancel out.
+  expect_usable_frames(model, degrees)
+  expect_usable_frames(model.two_sided(), 180)
+}
+
+fn expect_usable_frames(model: Model, degrees: Degrees) {
   actual = shaded(model, F32(degrees))
   for corner in 0..model.indices.size {
     expect actual.normal(corner).length().is_near(1, 1e-6)

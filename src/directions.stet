@@ -50,7 +50,7 @@ spec fn total_of(
 // Returns each group's unit direction. A face counts by the angle of its corner, so the result
 // doesn't depend on how a flat polygon was cut into triangles. A group whose faces cancel out takes
 // the direction of its first.
-pub fn average_by_group(
+pub inline fn average_by_group(
   surface: Surface,
   groups: Groups,
   link: Link,

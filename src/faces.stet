@@ -53,14 +53,17 @@ fn normal_of(a: Vec3<F64>, b: Vec3<F64>, c: Vec3<F64>) -> Vec3<F64>? {
 
 // Points out of the triangle's front, and is as long as twice its area.
 inline fn area_vector(a: Vec3<F64>, b: Vec3<F64>, c: Vec3<F64>) -> Vec3<F64> {
-  if is_far_tip(a, b, c) { (c - b).cross(a - b) } else { (b - a).cross(c - a) }
+  across = (b - a).cross(c - a)
+  if is_far_tip(b - a, c - a) { (c - b).cross(a - b) } else { across }
 }
 
-// Whether a is the tip of a needle that has to be measured from its base instead.
-inline fn is_far_tip(a: Vec3<F64>, b: Vec3<F64>, c: Vec3<F64>) -> Bool {
-  across = (b - a).cross(c - a)
-  limit = tip_slope * (b - a).dot(c - a)
-  across.dot(across) < limit * limit
+// Whether a corner's two sides make the tip of a needle, which has to be measured from its base.
+inline fn is_far_tip(one: Vec3<F64>, other: Vec3<F64>) -> Bool {
+  across = one.cross(other)
+  limit = tip_slope * one.dot(other)
+
+  // The first tests follow from the last, and settle most triangles sooner.
+  across.z.abs() < limit and across.y.abs() < limit and across.dot(across) < limit * limit
 }
 
 // Whether the angle between a side and the next is over the limit. Each corner is judged by its own
@@ -84,7 +87,7 @@ pub fn face_tangent(mesh: Mesh, triangle: Size, mapping: Mapping) -> Vec3<F64> {
 
   [a, b, c] = mesh.triangle(triangle)
   [uv_a, uv_b, uv_c] = mesh.uv_triangle(triangle)
-  along = if is_far_tip(a, b, c) {
+  along = if is_far_tip(b - a, c - a) {
     along_u(c - b, a - b, uv_c - uv_b, uv_a - uv_b)
   } else {
     along_u(b - a, c - a, uv_b - uv_a, uv_c - uv_a)

@@ -1,7 +1,8 @@
 // Finds the edges that triangles share.
 
 import ./mesh { next_corner }
-import ./side { Side }
+import ./rules { can_link, following }
+import ./side { Side, point_of }
 import ./surface { Surface }
 
 // Whether the list has each side of each triangle with an area once, and nothing else.
@@ -10,7 +11,7 @@ pub spec fn are_all_sides(sides: [Side], surface: Surface) -> Bool {
     and sides.all_distinct(side => side.start())
     and every side in sides { side.is_on(surface) }
     and every corner in 0..surface.corner_count() {
-      if surface.face_at(corner).has_area {
+      if can_link(surface, :smooth, corner) {
         any side in sides { side.start() == corner }
       }
     }
@@ -114,7 +115,7 @@ fn sides_by_low_point(surface: Surface) -> List<Side> {
     }
 
     invariant every done in 0..corner {
-      if surface.face_at(done).has_area {
+      if can_link(surface, :smooth, done) {
         starts[low_point_of(surface, done)] <= places[done] < cursors[low_point_of(surface, done)]
           and sides[places[done]].start() == done
       }
@@ -126,7 +127,7 @@ fn sides_by_low_point(surface: Surface) -> List<Side> {
     side = side_from(surface, u32(corner))
     proof count_grows(surface, side.low_point, corner + 1, surface.corner_count())
     prove every done in 0..corner {
-      if surface.face_at(done).has_area { places[done] != cursors[side.low_point] }
+      if can_link(surface, :smooth, done) { places[done] != cursors[side.low_point] }
     }
 
     sides[cursors[side.low_point]] = side
@@ -180,7 +181,7 @@ fn first_places(surface: Surface) -> List<u32> {
 }
 
 inline fn side_from(surface: Surface, from: u32) -> Side {
-  proved require from < surface.corner_count() and surface.face_at(from).has_area
+  proved require from < surface.corner_count() and can_link(surface, :smooth, from)
 
   claim result.is_on(surface)
     and result.start() == from
@@ -202,7 +203,7 @@ spec fn low_point_of(surface: Surface, corner: Int) -> Int {
 
   claim 0 <= result < surface.points.size
 
-  min(surface.point_at(corner), surface.point_at(next_corner(u32(corner))))
+  min(point_of(surface, corner), point_of(surface, following(corner)))
 }
 
 // How many of the sides that start at the first `corners` corners have a low end below this point.
@@ -215,7 +216,7 @@ spec fn count_below(surface: Surface, point: Int, corners: Int) -> Int {
   if corners == 0 { return 0 }
   last = corners - 1
   count_below(surface, point, last)
-    + Int(surface.face_at(last).has_area and low_point_of(surface, last) < point)
+    + Int(can_link(surface, :smooth, last) and low_point_of(surface, last) < point)
 }
 
 spec fn count_at(surface: Surface, point: Int, corners: Int) -> Int {

@@ -5,7 +5,7 @@ import ./groups { Joins }
 import ./mesh { Mesh }
 import ./paths { seamless_is_smooth }
 import ./rules { Link, following, is_linked, leave_by_one_edge, position, uv }
-import ./side { Side }
+import ./side { Side, point_of }
 import ./surface { Surface, exact_key }
 
 pub spec fn are_on_one_edge(a: Side, b: Side, surface: Surface) -> Bool {
@@ -96,7 +96,7 @@ pub proof fn ends_of(side: Side, surface: Surface) {
 pub proof fn points_are_positions(surface: Surface, a: Int, b: Int) {
   require 0 <= a < surface.mesh.indices.size, 0 <= b < surface.mesh.indices.size
 
-  claim (surface.point_at(a) == surface.point_at(b))
+  claim (point_of(surface, a) == point_of(surface, b))
     == (position(surface, a) == position(surface, b))
 
   (p, q) = (position(surface, a), position(surface, b))

@@ -68,7 +68,6 @@ pub inline fn average_by_group(
 
   var totals = List.filled(groups.count(), Total {})
   for triangle in 0..angles.size / 3 {
-    invariant totals.size == groups.count()
     invariant every group, total in totals {
       identical(total, total_of(surface, groups, link, angles, group, 3 * triangle))
     }
@@ -77,7 +76,6 @@ pub inline fn average_by_group(
 
     direction = direction_of(surface, link, triangle)
     for corner in 3 * triangle..3 * triangle + 3 {
-      invariant totals.size == groups.count()
       invariant every group, total in totals {
         identical(total, total_of(surface, groups, link, angles, group, corner))
       }

@@ -33,10 +33,7 @@ pub fn sides_by_edge(surface: Surface) -> List<Side> {
   claim are_all_sides(result, surface) and is_sorted_by_edge(result)
 
   var sides = sides_by_low_point(surface)
-  spec before = sides
   sort_by_high_point(edit sides)
-  proof permutation_distinct(sides, before, side => side.start())
-  proof permutation_has_same_items(sides, before)
   sides
 }
 
@@ -64,8 +61,6 @@ fn sort_by_high_point(edit sides: [Side]) {
 
   var start = 0
   while start < sides.size {
-    invariant is_permutation(sides, old sides)
-    invariant every at in 0..sides.size { sides[at].low_point == (old sides)[at].low_point }
     invariant is_sorted_by_edge(sides[..start])
     invariant 0 == start
       or start == sides.size
@@ -136,8 +131,6 @@ fn sides_by_low_point(surface: Surface) -> List<Side> {
 
   prove every at in 0..sides.size {
     any point in 0..surface.points.size { starts[point] <= at < starts[point + 1] }
-  } by {
-    is_in_a_range(starts, surface.points.size, at)
   }
 
   sides
@@ -168,7 +161,6 @@ fn first_places(surface: Surface) -> List<u32> {
   }
 
   for point in 1..counts.size {
-    invariant counts.size == points + 1
     invariant every done in 0..point { counts[done] == count_below(surface, done, corners) }
     invariant every left in point..counts.size {
       counts[left] == count_at(surface, left - 1, corners)
@@ -229,12 +221,4 @@ proof fn count_grows(surface: Surface, point: Int, fewer: Int, more: Int) {
   require 0 <= fewer <= more <= surface.corner_count()
 
   claim count_at(surface, point, fewer) <= count_at(surface, point, more)
-}
-
-proof fn is_in_a_range(starts: [u32], count: Int, at: Int) {
-  require 0 <= count < starts.size and starts[0] <= at < starts[count]
-
-  claim any point in 0..count { starts[point] <= at < starts[point + 1] }
-
-  if at < starts[count - 1] { is_in_a_range(starts, count - 1, at) }
 }

@@ -114,8 +114,6 @@ pub fn corner_angles(mesh: Mesh) -> List<F64> {
 
   var angles = List<F64>()
   for triangle in 0..mesh.triangle_count() {
-    invariant angles.size == 3 * triangle
-
     [a, b, c] = mesh.triangle(triangle)
     twice_area = area_vector(a, b, c).length()
     angles.push(twice_area.atan2((b - a).dot(c - a)))

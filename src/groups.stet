@@ -82,24 +82,15 @@ pub fn Joins.add(edit self, a: u32, b: u32, surface: Surface, link: Link) {
   claim terminates
   claim @only_has_joined(surface, link) and @root(a) == @root(b) and @includes(before)
 
+  // A path runs from a's root to a, over the new link, and on from b to its root.
   proof {
-    unfold is_linked(surface, link, a, b)
-    unfold is_linked(surface, link, b, a)
-    link_joins(surface, link, a, b)
     joins_back(surface, link, a, @root(a))
+    link_joins(surface, link, a, b)
     joins_through(surface, link, @root(a), a, b)
     joins_through(surface, link, @root(a), b, @root(b))
-    joins_back(surface, link, @root(a), @root(b))
   }
 
   _ = @sets.union(a, b)
-  prove every corner in 0..surface.mesh.indices.size {
-    is_joined(surface, link, :any_edges, corner, @root(corner))
-  } by {
-    if @root(corner) != before.root(corner) {
-      joins_through(surface, link, corner, before.root(corner), @root(corner))
-    }
-  }
 }
 
 // Whether all that was joined earlier still is.
@@ -123,9 +114,7 @@ pub fn Joins.groups(edit self, surface: Surface, link: Link) -> Groups {
 
   var of_corner = List.filled(surface.corner_count(), no_group), first_corners = List<u32>()
   for corner in 0..surface.corner_count() {
-    invariant of_corner.size == count and first_corners.size <= corner
     invariant every any_corner in 0..count { @root(any_corner) == before.root(any_corner) }
-    invariant every group, first in first_corners { first < corner and of_corner[first] == group }
     invariant every other in 0..count {
       if other < corner and can_link(surface, link, other) {
         of_corner[other] < first_corners.size
@@ -165,17 +154,6 @@ pub proof fn joined_share_group(groups: Groups, surface: Surface, link: Link, a:
 
   claim groups.of_corner[a] == groups.of_corner[b]
 
-  prove every from: Int {
-    every to: Int {
-      if is_step(surface, link, :uncrowded_edges, from, to) {
-        can_link(surface, link, from) and can_link(surface, link, to)
-      }
-    }
-  } by {
-    unfold is_step(surface, link, :uncrowded_edges, from, to)
-    unfold is_linked(surface, link, from, to)
-  }
-
   carries_along(
     surface,
     link,
@@ -193,17 +171,6 @@ pub proof fn patch_has_one_mapping(patches: Groups, surface: Surface, corner: In
 
   spec first = patches.first_corners[patches.of_corner[corner]]
   claim surface.faces[first / 3].mapping == surface.faces[corner / 3].mapping
-
-  prove every from: Int {
-    every to: Int {
-      if is_step(surface, :seamless, :any_edges, from, to) {
-        mapping_label(surface, from) == mapping_label(surface, to)
-      }
-    }
-  } by {
-    unfold is_step(surface, :seamless, :any_edges, from, to)
-    unfold is_linked(surface, :seamless, from, to)
-  }
 
   carries_along(
     surface,

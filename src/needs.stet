@@ -34,12 +34,6 @@ pub proof fn splits_enough(
 
   claim leaves_unseen(surface, last.indices)
   claim keeps_apart(surface, :any_edges, last.indices, last.sources.size)
-
-  prove every a in 0..last.indices.size {
-    every b in 0..last.indices.size {
-      if last.indices[a] == last.indices[b] { creased.indices[a] == creased.indices[b] }
-    }
-  }
 }
 
 pub proof fn splits_no_more(
@@ -60,8 +54,6 @@ pub proof fn splits_no_more(
   } by {
     needs_as_many(surface, smoothing, whole, creased, last, rival, count)
   }
-
-  unfold is_fewest(surface, last.sources.size)
 }
 
 // Each of our vertices has a different counterpart among a rival's, so the rival has as many.
@@ -79,7 +71,6 @@ proof fn needs_as_many(
 
   claim last.sources.size <= count
 
-  prove every v in 0..last.sources.size { 0 <= counterpart(smoothing, last, rival, v) < count }
   prove every v in 0..last.sources.size {
     every w in 0..v {
       counterpart(smoothing, last, rival, v) != counterpart(smoothing, last, rival, w)
@@ -119,12 +110,9 @@ proof fn counterparts_differ(
       and decider(smoothing, last, w) is some(b)
       and rival[a] == rival[b] {
     joined_share_group(fans, surface, :smooth, a, b)
-    prove creased.indices[a] == creased.indices[b]
     if patches.of_corner[a] != no_group and patches.of_corner[b] != no_group {
       joined_share_group(patches, surface, :seamless, a, b)
     }
-
-    prove last.indices[a] == last.indices[b]
   }
 }
 

@@ -76,8 +76,6 @@ pub fn join_sides(edit joins: Joins, a: Side, b: Side, surface: Surface, link: L
   claim joins.root(b.start()) == joins.root(following(a.start()))
 
   proof judges_smoothness(a, b, surface)
-  proof ends_of(a, surface)
-  proof ends_of(b, surface)
   proof seamless_is_smooth(surface, link, a.start(), following(b.start()))
   joins.add(a.low_corner, b.low_corner, surface, link)
   joins.add(a.high_corner, b.high_corner, surface, link)
@@ -143,17 +141,11 @@ pub proof fn judges_seams(a: Side, b: Side, surface: Surface) {
   claim links(a, b, surface, :seamless)
     == (links(a, b, surface, :smooth) and share_texture(a, b, surface))
 
-  ends_of(a, surface)
-  ends_of(b, surface)
   judges_smoothness(a, b, surface)
   if surface.mesh.has_texture() {
     uv_keys_are_exact(surface, a.low_corner, b.low_corner)
     uv_keys_are_exact(surface, a.high_corner, b.high_corner)
   }
-
-  unfold share_texture(a, b, surface)
-  unfold is_linked(surface, :smooth, a.start(), following(b.start()))
-  unfold is_linked(surface, :seamless, a.start(), following(b.start()))
 }
 
 pub proof fn judges_edges(a: Side, b: Side, surface: Surface) {

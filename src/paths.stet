@@ -37,8 +37,6 @@ pub proof fn joins_through(surface: Surface, link: Link, a: Int, b: Int, c: Int)
 
   claim is_joined(surface, link, :any_edges, a, c)
 
-  unfold is_joined(surface, link, :any_edges, a, b)
-  unfold is_joined(surface, link, :any_edges, b, c)
   prove every first: Path {
     every second: Path {
       if leads(surface, link, :any_edges, first, a, b)
@@ -55,8 +53,6 @@ proof fn path_joins(surface: Surface, link: Link, path: Path, a: Int, b: Int) {
   require leads(surface, link, :any_edges, path, a, b)
 
   claim is_joined(surface, link, :any_edges, a, b)
-
-  unfold is_joined(surface, link, :any_edges, a, b)
 }
 
 // What no step changes is the same for any two corners that are joined.
@@ -87,9 +83,6 @@ pub proof fn carries_along(
 
 pub proof fn seamless_is_smooth(surface: Surface, link: Link, a: Int, b: Int) {
   claim if is_linked(surface, link, a, b) { is_linked(surface, :smooth, a, b) }
-
-  unfold is_linked(surface, link, a, b)
-  unfold is_linked(surface, :smooth, a, b)
 }
 
 pub proof fn seamless_path_is_smooth(surface: Surface, a: Int, b: Int) {
@@ -104,19 +97,8 @@ pub proof fn seamless_path_is_smooth(surface: Surface, a: Int, b: Int) {
       }
     }
   } by {
-    unfold is_step(surface, :seamless, :uncrowded_edges, from, to)
-    unfold is_step(surface, :smooth, :uncrowded_edges, from, to)
     seamless_is_smooth(surface, :seamless, from, to)
   }
-
-  unfold is_joined(surface, :seamless, :uncrowded_edges, a, b)
-  prove every path: Path {
-    if leads(surface, :seamless, :uncrowded_edges, path, a, b) {
-      leads(surface, :smooth, :uncrowded_edges, path, a, b)
-    }
-  }
-
-  unfold is_joined(surface, :smooth, :uncrowded_edges, a, b)
 }
 
 // A triangle with no area is joined to nothing, and one with none in the texture has no seamless
@@ -125,20 +107,4 @@ pub proof fn ends_can_link(surface: Surface, link: Link, route: Route, a: Int, b
   require a != b, is_joined(surface, link, route, a, b)
 
   claim can_link(surface, link, a) and can_link(surface, link, b)
-
-  unfold is_joined(surface, link, route, a, b)
-  prove every path: Path {
-    if leads(surface, link, route, path, a, b) {
-      can_link(surface, link, a) and can_link(surface, link, b)
-    }
-  } by {
-    steps_can_link(surface, link, route, a, path.corners[1])
-    steps_can_link(surface, link, route, b, path.corners[path.corners.size - 2])
-  }
-}
-
-pub proof fn steps_can_link(surface: Surface, link: Link, route: Route, a: Int, b: Int) {
-  claim if is_step(surface, link, route, a, b) or is_step(surface, link, route, b, a) {
-    can_link(surface, link, a) and can_link(surface, link, b)
-  }
 }

@@ -29,7 +29,12 @@ pub fn Plan.of(surface: Surface) -> Plan {
   split.separate(smoothing.fans.of_corner)
   spec creased = split
   split.separate(smoothing.patches.of_corner)
-  proof splits_enough(surface, smoothing, whole, creased, split)
-  proof splits_no_more(surface, smoothing, whole, creased, split)
+
+  // The two passes part all the corners that have to be apart, and no others.
+  proof {
+    splits_enough(surface, smoothing, whole, creased, split)
+    splits_no_more(surface, smoothing, whole, creased, split)
+  }
+
   Plan { split, smoothing }
 }

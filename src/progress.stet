@@ -52,7 +52,6 @@ pub proof fn finishes_edge(
 
   claim has_steps_from(joins, sides, end, surface, link)
 
-  unfold has_steps_from(earlier, sides, start, surface, link)
   prove every at in start..end {
     every b in 0..surface.mesh.indices.size {
       if is_step(surface, link, :uncrowded_edges, sides[at].start(), b) {
@@ -62,8 +61,6 @@ pub proof fn finishes_edge(
   } by {
     step_is_a_pair(sides, start, end, at, b, surface, link)
   }
-
-  unfold has_steps_from(joins, sides, end, surface, link)
 }
 
 pub proof fn finishes_all(joins: Joins, sides: [Side], surface: Surface, link: Link) {
@@ -71,14 +68,12 @@ pub proof fn finishes_all(joins: Joins, sides: [Side], surface: Surface, link: L
 
   claim joins.has_uncrowded_steps(surface, link)
 
-  unfold has_steps_from(joins, sides, sides.size, surface, link)
   prove every a in 0..surface.mesh.indices.size {
     every b in 0..surface.mesh.indices.size {
       if is_step(surface, link, :uncrowded_edges, a, b) { joins.root(a) == joins.root(b) }
     }
   } by {
     step_is_on_one_edge(surface, link, a, b)
-    prove any side in sides { side.start() == a }
   }
 }
 
@@ -105,20 +100,14 @@ proof fn step_is_a_pair(
 
   a = sides[at].start()
   step_is_on_one_edge(surface, link, a, b)
-  unfold is_step(surface, link, :uncrowded_edges, a, b)
   prove every other in 0..sides.size {
     (start <= other < end) == (sides[other].start() == a or sides[other].start() == preceding(b))
   } by {
     judges_edges(sides[at], sides[other], surface)
   }
 
-  prove any side in sides { side.start() == preceding(b) }
-  prove end - start >= 2
-  if end - start > 2 {
-    prove sides[start].start() != sides[start + 1].start()
-    prove sides[start].start() != sides[start + 2].start()
-    prove sides[start + 1].start() != sides[start + 2].start()
-  }
+  // No side is in the list twice, so there is no room for a third.
+  if end - start > 2 { prove sides[start].start() != sides[start + 1].start() }
 }
 
 proof fn step_is_on_one_edge(surface: Surface, link: Link, a: Int, b: Int) {
@@ -128,9 +117,4 @@ proof fn step_is_on_one_edge(surface: Surface, link: Link, a: Int, b: Int) {
   claim a != preceding(b)
     and following(preceding(b)) == b
     and leave_by_one_edge(surface, a, preceding(b))
-
-  unfold is_step(surface, link, :uncrowded_edges, a, b)
-  seamless_is_smooth(surface, link, a, b)
-  unfold is_linked(surface, :smooth, a, b)
-  unfold leave_by_one_edge(surface, a, preceding(b))
 }

@@ -77,10 +77,6 @@ pub proof fn averages_are_shared(surface: Surface, smoothing: Smoothing, frames:
   } by {
     pair_shares_frame(surface, smoothing, frames, a, b)
   }
-
-  unfold has_averages(surface, frames)
-  unfold shares_frames(surface, frames)
-  unfold has_own_handedness(surface, frames)
 }
 
 proof fn pair_shares_frame(
@@ -100,9 +96,7 @@ proof fn pair_shares_frame(
   }
 
   if a != b and is_joined(surface, :seamless, :uncrowded_edges, a, b) {
-    ends_can_link(surface, :seamless, :uncrowded_edges, a, b)
     seamless_path_is_smooth(surface, a, b)
-    joined_share_group(smoothing.fans, surface, :smooth, a, b)
     joined_share_group(smoothing.patches, surface, :seamless, a, b)
     patch_has_one_mapping(smoothing.patches, surface, a)
     patch_has_one_mapping(smoothing.patches, surface, b)

@@ -46,11 +46,12 @@ fn join_edges(edit fans: Joins, edit patches: Joins, sides: [Side], surface: Sur
 
   var start = 0
   while start < sides.size {
-    invariant only_have_joined(fans, patches, surface)
-    invariant 0 <= start <= sides.size
     invariant start == 0 or start == sides.size or not sides[start].is_beside(sides[start - 1])
-    invariant has_steps_from(fans, sides, start, surface, :smooth)
-    invariant has_steps_from(patches, sides, start, surface, :seamless)
+
+    // Nothing has been joined wrongly, and no uncrowded edge so far has been missed.
+    invariant only_have_joined(fans, patches, surface)
+      and has_steps_from(fans, sides, start, surface, :smooth)
+      and has_steps_from(patches, sides, start, surface, :seamless)
 
     spec (fans_before, patches_before) = (fans, patches)
     end = edge_end(sides, start)
@@ -65,8 +66,11 @@ fn join_edges(edit fans: Joins, edit patches: Joins, sides: [Side], surface: Sur
     start = end
   }
 
-  proof finishes_all(fans, sides, surface, :smooth)
-  proof finishes_all(patches, sides, surface, :seamless)
+  // Each corner starts one of the sides, so all the steps have now been seen.
+  proof {
+    finishes_all(fans, sides, surface, :smooth)
+    finishes_all(patches, sides, surface, :seamless)
+  }
 }
 
 fn join_pair(edit fans: Joins, edit patches: Joins, a: Side, b: Side, surface: Surface) {
@@ -80,8 +84,6 @@ fn join_pair(edit fans: Joins, edit patches: Joins, a: Side, b: Side, surface: S
 
   proof judges_seams(a, b, surface)
   proof judges_seams(b, a, surface)
-  proof unfold share_texture(a, b, surface)
-  proof unfold share_texture(b, a, surface)
   if not is_smooth(a, b, surface) { return }
 
   join_sides(edit fans, a, b, surface, :smooth)
@@ -102,8 +104,6 @@ fn join_crowd(edit fans: Joins, edit patches: Joins, sides: [Side], surface: Sur
   ring = sorted_around_edge(sides, surface)
   join_ring(edit fans, ring, surface, :smooth)
   for texturing, alike in by_texturing(ring, surface) {
-    invariant patches.only_has_joined(surface, :seamless) and patches.includes(old patches)
-
     if texturing is not none { join_ring(edit patches, alike, surface, :seamless) }
   }
 }
@@ -153,8 +153,6 @@ fn join_ring(edit joins: Joins, ring: [Side], surface: Surface, link: Link) {
   claim joins.only_has_joined(surface, link) and joins.includes(old joins)
 
   for is_backward in [false, true] {
-    invariant joins.only_has_joined(surface, link) and joins.includes(old joins)
-
     var nearest: [Side?; 2] = [none, none]
 
     // The second lap is for pairs that span the ring's ends.
@@ -168,7 +166,6 @@ fn join_ring(edit joins: Joins, ring: [Side], surface: Surface, link: Link) {
       side = ring[if is_backward { ring.size - 1 - at } else { at }]
       if nearest[Int(not side.is_rising())] is some(other) and is_smooth(side, other, surface) {
         proof judges_seams(side, other, surface)
-        proof judges_seams(other, side, surface)
         join_sides(edit joins, side, other, surface, link)
       }
 

@@ -31,11 +31,7 @@ proof fn copies_are_few(indices: [u32], from: Int, to: Int) {
   claim to - from <= indices.size
 
   used = indices.map(index => Int(index))
-  prove every vertex in from..to { used.has(vertex) } by {
-    prove every corner in 0..indices.size {
-      if indices[corner] == vertex { used[corner] == vertex }
-    }
-  }
+  prove every vertex in from..to { used.has(vertex) }
 
   pigeonhole(range_list(from, to), vertex => vertex, used)
 }
@@ -180,16 +176,6 @@ pub fn Split.groups_by_vertex(self, group_of_corner: [u32]) -> List<u32> {
 
   var of_vertex = List.filled(@sources.size, no_group)
   for corner, group in group_of_corner {
-    invariant of_vertex.size == @sources.size
-    invariant every done in 0..corner {
-      group_of_corner[done] == no_group or of_vertex[@indices[done]] == group_of_corner[done]
-    }
-
-    invariant every vertex, found in of_vertex {
-      found == no_group
-        or any done in 0..corner { @indices[done] == vertex and group_of_corner[done] == found }
-    }
-
     if group != no_group { of_vertex[@indices[corner]] = group }
   }
 

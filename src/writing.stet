@@ -58,8 +58,6 @@ pub fn append_copies(edit vertices: [u8], split: Split, stride: u32) {
       vertices.chunk(done, stride) == (old vertices).chunk(sources[done], stride)
     }
 
-    invariant vertices[sources.size * stride..] == (old vertices)[sources.size * stride..]
-
     vertices.copy_items(Int(sources[vertex]) * stride, vertex * stride, stride)
   }
 }
@@ -87,21 +85,6 @@ pub fn store_frames(edit vertices: [u8], layout: Layout, frames: [Frame?]) {
   claim vertices[frames.size * layout.stride..] == (old vertices)[frames.size * layout.stride..]
 
   for vertex, maybe_frame in frames {
-    invariant every done in 0..vertex {
-      has_same_data(
-        vertices.chunk(done, layout.stride),
-        (old vertices).chunk(done, layout.stride),
-        layout,
-      )
-    }
-
-    invariant every done in 0..vertex {
-      match frames[done] {
-        some(frame) => holds_frame(vertices.chunk(done, layout.stride), layout, frame)
-        none => vertices.chunk(done, layout.stride) == (old vertices).chunk(done, layout.stride)
-      }
-    }
-
     invariant vertices[vertex * layout.stride..] == (old vertices)[vertex * layout.stride..]
 
     frame = maybe_frame else continue

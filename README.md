@@ -55,28 +55,65 @@ int main() {
 - Threads may shade different buffers at once. The two buffers mustn't overlap.
 
 A million triangles take from 0.3 to 1.2 seconds on one core, depending on their shape and order, and
-from 180 to 440 MB of scratch memory. Running out aborts the process, unless the call is inside
+up to about 460 MB of scratch memory. Running out aborts the process, unless the call is inside
 `creases_TRY`, as [tests.cpp](hosts/cpp/tests.cpp) shows. [NOTES.md](NOTES.md) has the finer rules.
 
 ## What's proved
-For every call that returns:
+These hold for every input and every layout, unless memory runs out.
+
+**Your data**
 - Every triangle keeps its order and its exact corner positions. Each corner keeps every other byte
   of its vertex too, apart from the normal and the tangent.
 - Your vertices keep their numbers, every index is below the new count, and nothing after the last
-  copy is written.
+  copy is written. A vertex that no triangle uses isn't written either.
 - A call that's refused changes neither buffer.
+
+**Normals and tangents,** as you read them from your buffer
+- Faces that are joined around a point by smooth edges have the same normal there. If those edges
+  have no seam in the texture, they have the same tangent too. The proof stops at a *crowded* edge,
+  which is one with more than two faces on it, as on a two-sided sheet.
+- Each corner of a triangle with an area is given the average of its own face and faces that smooth
+  edges join to it, and no other face counts. So is its tangent, over edges with no seam, if it has an
+  area in the texture.
+- Two faces with an area only share a vertex if they're joined there. If both have an area in the
+  texture, they have to be joined with no seam.
+- A corner's w is -1 if its own face is mirrored and 1 if it's upright, whatever its neighbors are.
+- A triangle with no area keeps its indices, joins no faces, counts toward no normal or tangent, and
+  needs no copy. A vertex that only such triangles use gets the normal (0, 0, 1).
+
+**Capacity**
+- Every copy is needed: nothing can keep those faces apart with fewer, short of merging or reusing
+  your vertices. Faces that aren't joined are kept apart even if their normals happen to agree. If
+  there are crowded edges, it's only proved that there are no more copies than if those were sharp.
 - The reported capacity is exact. The same mesh succeeds with that count in any buffer that has the
   room, and is told the same number in any that hasn't.
-- If the layout and the angle are accepted, a mesh with whole triangles, indices in range and finite
-  numbers is refused only for lack of room, or for having 2³² or more vertices and indices in all.
+
+**Refusals and crashes**
+- An angle is accepted just if it's from 0 to 180, and a layout just if its fields are inside the
+  vertex and nothing overlaps the normal or the tangent. With those, and a vertex count that fits the
+  buffer, a mesh with whole triangles, indices in range and finite numbers is refused only for lack of
+  room, or for having 2³² or more vertices and indices in all.
+- Every call ends, and no index, sum or conversion can go out of range. Just one check is left that
+  could abort, which is given below.
+
+[rules.stet](src/rules.stet) says what joined means, and [results.stet](src/results.stet) says what's
+written. The proofs take Stet's own libraries on trust.
+
+## What's checked on every call
+Before anything is written, a call aborts if it has worked out a normal that no tangent can be at
+right angles to, such as zero or NaN. That no mesh causes this is only tested, on numbers from the
+smallest float to the largest.
 
 ## What's only tested
-- Which faces are joined, and so which copies are made, and the values of the normals and tangents.
-  These are compared with a plain version in [plain.tests](plain.tests), on random tangled meshes.
-- Which triangles count as having no area, and that they keep their indices and change nothing for
-  the other faces, however a model is turned.
+The first three are compared with a plain version in [plain.tests](plain.tests), on random tangled
+meshes in random layouts.
+- The floating-point arithmetic, which the proofs take as it comes: each triangle's own normal,
+  tangent and corner angles, whether it has an area, whether it's mirrored, the limit that a crease
+  angle stands for, and scaling an average to unit length.
+- That every smooth pair of faces on a crowded edge is joined.
+- Which triangle keeps a vertex, and the order of the copies.
 - That every corner gets a unit normal, and a unit tangent at right angles to it.
-- Which layouts and angles are accepted.
-- That no input causes a panic. The library's own indexing is checked as it runs.
+- That shading a mesh again changes nothing.
+- Which reason a broken model is refused with.
 - Calls from C++, including from several threads, with too little memory, and on a million triangles.
   [test/hosts.sh](test/hosts.sh) runs those.

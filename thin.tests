@@ -174,3 +174,34 @@ test "a long thin bar and a small box far away have six flat sides" {
   expect box.vertex_count == 24
   for corner in 0..36 { expect box.normal(corner) == cube_normals[corner / 6] }
 }
+
+// Two texture coordinates are tiny, as sines and cosines that were meant to be zero are.
+test "a needle in the texture has its tangent and its w, whichever corner is first" {
+  first = u32(each(0..3))
+  model = Model {
+    vertices: [[0, 0, 0, 1e-17, 0], [1, 0, 0, 0, 0], [0, 1, 0, 1, 1]],
+    indices: [first, (first + 1) % 3, (first + 2) % 3],
+  }
+
+  face = shaded(model, 30)
+  for corner in 0..3 {
+    expect is_close(face.tangent(corner), vec3(-1, 0, 0)) and face.handedness(corner) == -1
+  }
+}
+
+test "a triangle that's exactly in a line in the texture needs no copy, whichever corner is first" {
+  first = u32(each(0..3))
+  tiny = F32(1).ldexp(-54)
+  model = Model {
+    vertices: [
+      [0, 0, 0, tiny, 3 * tiny],
+      [1, 0, 0, 0.125, 0.375],
+      [0, 1, 0, 0.25, 0.75],
+      [-1, 0, 0, -1, 0],
+    ],
+    indices: [first, (first + 1) % 3, (first + 2) % 3, 0, 2, 3],
+  }
+
+  tile = shaded(model, 30)
+  expect tile.vertex_count == 4 and tile.handedness(each(0..6)) == 1
+}

@@ -1,6 +1,7 @@
 // A slow and obvious version of the rules, which shares no code with the library, and tests that
 // compare the two on tangled meshes.
 
+import big { Integer }
 import math { tau }
 import random
 import vectors { Vec2, Vec3, vec2, vec3 }
@@ -9,20 +10,34 @@ import ./shaded { Shaded, is_close, shaded }
 import ./src/samples { Model, any_layout, textured }
 
 // A triangle as seen from one of its corners, which is first in each array.
-data Corner { points: [Vec3<F64>; 3], uvs: [Vec2<F64>; 3] }
+data Corner { points: [Vec3<F64>; 3], uvs: [Vec2<F64>; 3], handedness: F64 }
 
 fn corners_of(model: Model) -> List<Corner> {
   List.filled_by(model.indices.size, corner => {
     first = corner - corner % 3
     [a, b, c] = [0, 1, 2].map(k => model.vertices[model.indices[first + (corner + k) % 3]])
       else panic("a triangle has three corners")
-    Corner { points: [point(a), point(b), point(c)], uvs: [uv(a), uv(b), uv(c)] }
+    uvs = [uv(a), uv(b), uv(c)]
+    Corner { points: [point(a), point(b), point(c)], uvs, handedness: sign_of_area(uvs) }
   })
 }
 
 fn point(vertex: [F32; 5]) -> Vec3<F64> { vec3(vertex[0], vertex[1], vertex[2]).to_f64() }
 
 fn uv(vertex: [F32; 5]) -> Vec2<F64> { vec2(vertex[3], vertex[4]).to_f64() }
+
+// Returns 1, -1 or 0. It works in whole numbers, so that nothing is rounded.
+fn sign_of_area(uvs: [Vec2<F64>; 3]) -> F64 {
+  [a, b, c] = uvs
+  F64(steps(a.x, b.x).mul(steps(a.y, c.y)).sub(steps(a.y, b.y).mul(steps(a.x, c.x))).sign())
+}
+
+// How many of the smallest F32 it is from one F32 to another.
+fn steps(from: F64, to: F64) -> Integer { whole(to.ldexp(149)).sub(whole(from.ldexp(149))) }
+
+fn whole(number: F64) -> Integer {
+  Integer.from_float(number) else panic("the number is finite")
+}
 
 fn Corner.edge(self, to: Size) -> Vec3<F64> { @points[to] - @points[0] }
 
@@ -43,15 +58,13 @@ fn Corner.has_area(self) -> Bool {
   @normal() != Vec3.zero() and not angles.any(angle => angle.to_degrees() > 179.99)
 }
 
-fn Corner.uv_area(self) -> F64 { @uv_edge(1).cross(@uv_edge(2)) }
-
-fn Corner.is_mapped(self) -> Bool { @has_area() and @uv_area() != 0 }
+fn Corner.is_mapped(self) -> Bool { @has_area() and @handedness != 0 }
 
 fn Corner.angle(self) -> F64 { angle_between(@edge(1), @edge(2)) }
 
 // How the position changes with u.
 fn Corner.tangent(self) -> Vec3<F64> {
-  ((@edge(1) * @uv_edge(2).y - @edge(2) * @uv_edge(1).y) / @uv_area()).normalize_or_zero()
+  ((@edge(1) * @uv_edge(2).y - @edge(2) * @uv_edge(1).y) * @handedness).normalize_or_zero()
 }
 
 // This is accurate near 0 and 180 degrees too, where acos isn't.
@@ -71,7 +84,7 @@ fn is_smooth(a: Corner, b: Corner, degrees: F64) -> Bool {
 
 fn is_seamless(a: Corner, b: Corner, degrees: F64) -> Bool {
   is_smooth(a, b, degrees)
-    and a.uv_area() * b.uv_area() > 0
+    and a.handedness * b.handedness > 0
     and a.uvs[0] == b.uvs[0]
     and a.uvs[1] == b.uvs[2]
 }
@@ -95,7 +108,8 @@ fn reached(corners: [Corner], start: Int, is_joined: fn(Corner, Corner) -> Bool)
 fn average(corners: [Corner], group: [Int], direction: fn(Corner) -> Vec3<F64>) -> Vec3<F64>? {
   var sum = Vec3<F64>.zero()
   for number in group { sum += direction(corners[number]) * corners[number].angle() }
-  if sum.length() > 1e-6 { sum.normalize() } else { none }
+  weight = group.sum(number => corners[number].angle())
+  if sum.length() > 1e-8 * weight { sum.normalize() } else { none }
 }
 
 // Returns the indices once each group has a vertex of its own. The first group to use a vertex
@@ -151,6 +165,23 @@ fn splintered(seed: u64, miss: F32) -> Model {
   model
 }
 
+// A tangle whose triangles are thin in the texture, with coordinates of very different sizes.
+fn streaked(seed: u64) -> Model {
+  var model = tangle(seed), rng = random.new(~seed)
+  exponents = [0, -50 - rng.below(10), rng.below(270) - 149]
+  slope = F32(rng.below(11) - 5)
+  for edit vertex in model.vertices {
+    [u, v] = List.filled_by(2, _ => F32(rng.below(15) - 7).ldexp(exponents[rng.below(3)]))
+      else panic("there are two")
+
+    // Most are on one line, or as close to it as a float can be.
+    on_line = slope * u
+    (vertex[3], vertex[4]) = (u, [on_line, on_line, on_line.nextafter(v), v][rng.below(4)])
+  }
+
+  model
+}
+
 // Many triangles on one edge, at random angles and wound either way.
 fn book(seed: u64) -> Model {
   var rng = random.new(seed)
@@ -201,6 +232,14 @@ test "they agree if the texture coordinates are the position's own x and y" (
   })
 }
 
+test "they agree however thin the triangles are in the texture" (seed: u64, degrees: Degrees) {
+  expect_agreement(streaked(seed), degrees, textured)
+}
+
+test "they agree where two tangents come within 1e-7 of canceling" {
+  expect_agreement(streaked(2664956362136231135), 110, textured)
+}
+
 test "they agree where a thin corner decides between two faces that nearly cancel" {
   expect_agreement(splintered(12297, miss: 0.0002), 132, textured)
 }
@@ -233,7 +272,7 @@ fn expect_agreement(model: Model, degrees: Degrees, layout: Layout) {
     }
 
     expect actual.tangent(number) == actual.tangent(patch[0])
-    expect F64(actual.handedness(number)) == corner.uv_area().sign()
+    expect F64(actual.handedness(number)) == corner.handedness
     mapped_fans.add((model.indices[number], fan[0]))
     patches.add((model.indices[number], patch[0]))
     patch_of[number] = patch[0]

@@ -1,6 +1,7 @@
 // Works out which way each triangle faces, and how its texture lies. The arithmetic is in F64,
 // where no product of the caller's F32s overflows or vanishes, so a model's scale doesn't matter.
 
+import math { exact_sum }
 import vectors { Vec2, Vec3 }
 import ./mesh { Mesh }
 
@@ -77,8 +78,21 @@ fn mapping_of(mesh: Mesh, triangle: Size) -> Mapping {
   if not mesh.has_texture() { return :unmapped }
 
   [a, b, c] = mesh.uv_triangle(triangle)
-  area = (b - a).cross(c - a)
+  area = uv_area(a, b, c)
   if area > 0 { :upright } else if area < 0 { :mirrored } else { :unmapped }
+}
+
+// Twice a triangle's area in the texture. Its sign is exact, whichever corner is first.
+fn uv_area(a: Vec2<F64>, b: Vec2<F64>, c: Vec2<F64>) -> F64 {
+  (one, other) = (b - a, c - a)
+  (left, right) = (one.x * other.y, one.y * other.x)
+
+  // Each product is rounded three times, by at most half an epsilon each time.
+  rounding = 2 * F64.epsilon() * (left.abs() + right.abs())
+  if (left - right).abs() >= rounding { return left - right }
+
+  // This is slower, but a product of two F32s isn't rounded at all.
+  exact_sum([a.x * b.y, -a.y * b.x, b.x * c.y, -b.y * c.x, c.x * a.y, -c.y * a.x])
 }
 
 // The unit vector along a face in which u grows and v stays the same. An unmapped face has none.

@@ -1,0 +1,40 @@
+#!/bin/sh
+# Builds the viewer, and checks what it draws. It runs in the package's folder.
+set -eu
+
+work=$(mktemp -d)
+trap 'rm -rf "$work"' EXIT
+
+stet build --lib c creases.stet -o "$work/c"
+c++ -std=c++20 -O2 -Wall -Wextra -Werror -I"$work/c" hosts/cpp/viewer.cpp "$work/c/libcreases.a" -pthread -o "$work/viewer"
+cd "$work"
+
+status=0
+fail() {
+  echo "failed: $1"
+  status=1
+}
+
+# Prints a corner that's cut from a cube, whose coordinates run from $1 to $2.
+corner() {
+  printf 'v %s\n' "$1 $1 $2" "$2 $1 $2" "$1 $2 $2" "$1 $1 $1"
+  printf 'f %s\n' "1 2 3" "1 3 4" "1 4 2" "2 4 3"
+}
+
+corner 0 1 >model.obj
+./viewer model.obj 30 expected.pgm >/dev/null
+
+# The background's gray level is 20, which is 024 in octal.
+test "$(tr -d '\024' <expected.pgm | wc -c)" -gt 80000 || fail "the model fills a quarter of the picture"
+
+expect_same_picture() {
+  ./viewer model.obj 30 actual.pgm >/dev/null && cmp -s expected.pgm actual.pgm || fail "$1"
+}
+
+corner 10000000 10000001 >model.obj
+expect_same_picture "a small model that's far away"
+
+{ corner 0 1 && echo "v 1e6 0 0"; } >model.obj
+expect_same_picture "a vertex that no face uses"
+
+exit $status

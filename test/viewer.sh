@@ -37,4 +37,15 @@ expect_same_picture "a small model that's far away"
 { corner 0 1 && echo "v 1e6 0 0"; } >model.obj
 expect_same_picture "a vertex that no face uses"
 
+# Only a model's shape decides its picture. All of these coordinates are exact as floats.
+scaled() { awk "BEGIN { printf \"%.9g\", $1 * 2 ^ $exponent }"; }
+for exponent in -149 -126 -60 0 60 104; do
+  for span in "0 1" "4097 4098" "-16777215 -16777214" "-8388608 8388608"; do
+    for unused in "" "v 3e38 -3e38 3e38"; do
+      { corner "$(scaled "${span% *}")" "$(scaled "${span#* }")" && echo "$unused"; } >model.obj
+      expect_same_picture "coordinates of $span, times 2^$exponent $unused"
+    done
+  done
+done
+
 exit $status

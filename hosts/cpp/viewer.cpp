@@ -11,7 +11,8 @@
 
 namespace {
 
-using Vec3 = std::array<float, 3>;
+// A float can't hold the width of a huge model, or the scale that a tiny one needs.
+using Vec3 = std::array<double, 3>;
 
 constexpr int side = 400;  // The width and height of each view, in pixels.
 
@@ -43,21 +44,23 @@ Model load_obj(const char *path) {
 }
 
 // Turns a vector so that the model is seen from above and to one side.
-Vec3 to_view(const float *v) {
-  float x = 0.96f * v[0] + 0.28f * v[2], z = 0.96f * v[2] - 0.28f * v[0];
-  return {x, 0.866f * v[1] - 0.5f * z, 0.5f * v[1] + 0.866f * z};
+Vec3 to_view(Vec3 v) {
+  double x = 0.96 * v[0] + 0.28 * v[2], z = 0.96 * v[2] - 0.28 * v[0];
+  return {x, 0.866 * v[1] - 0.5 * z, 0.5 * v[1] + 0.866 * z};
 }
 
-// Returns each vertex's place in a view that the model nearly fills, and its nearness.
+// Returns each corner's place in a view that the model nearly fills, and its nearness.
 std::vector<Vec3> project(const Model &model) {
   std::vector<Vec3> points;
   Vec3 low = {INFINITY, INFINITY, INFINITY}, high = {-INFINITY, -INFINITY, -INFINITY};
-  for (const Vertex &vertex : model.vertices) {
-    Vec3 p = points.emplace_back(to_view(vertex.position));
+  for (uint32_t index : model.indices) {
+    // Measuring from the model's first corner keeps its detail, however far away it is.
+    const float *from = model.vertices[model.indices[0]].position, *to = model.vertices[index].position;
+    Vec3 p = points.emplace_back(to_view({double(to[0]) - from[0], double(to[1]) - from[1], double(to[2]) - from[2]}));
     for (int k = 0; k < 3; k++) low[k] = std::min(low[k], p[k]), high[k] = std::max(high[k], p[k]);
   }
 
-  float scale = 0.9f * side / std::max(high[0] - low[0], high[1] - low[1]);
+  double scale = 0.9 * side / std::max(high[0] - low[0], high[1] - low[1]);
   for (Vec3 &p : points) {
     p = {side / 2 + scale * (p[0] - (low[0] + high[0]) / 2), side / 2 - scale * (p[1] - (low[1] + high[1]) / 2), p[2]};
   }
@@ -65,32 +68,32 @@ std::vector<Vec3> project(const Model &model) {
   return points;
 }
 
-float twice_area(Vec3 a, Vec3 b, Vec3 c) { return (c[0] - a[0]) * (b[1] - a[1]) - (b[0] - a[0]) * (c[1] - a[1]); }
+double twice_area(Vec3 a, Vec3 b, Vec3 c) { return (c[0] - a[0]) * (b[1] - a[1]) - (b[0] - a[0]) * (c[1] - a[1]); }
 
 uint8_t brightness(Vec3 normal) {
-  float lit = (-0.48f * normal[0] + 0.6f * normal[1] + 0.64f * normal[2]) / std::hypot(normal[0], normal[1], normal[2]);
-  return uint8_t(50 + 200 * std::max(0.0f, lit));
+  double lit = (-0.48 * normal[0] + 0.6 * normal[1] + 0.64 * normal[2]) / std::hypot(normal[0], normal[1], normal[2]);
+  return uint8_t(50 + 200 * std::max(0.0, lit));
 }
 
 // Returns a gray level for each pixel.
 std::vector<uint8_t> draw(const Model &model) {
   std::vector<uint8_t> pixels(side * side, 20);
-  std::vector<float> nearest(side * side, -INFINITY);
+  std::vector<double> nearest(side * side, -INFINITY);
   std::vector<Vec3> points = project(model);
   for (size_t first = 0; first < model.indices.size(); first += 3) {
     const uint32_t *triangle = &model.indices[first];
-    Vec3 a = points[triangle[0]], b = points[triangle[1]], c = points[triangle[2]];
-    float area = twice_area(a, b, c);
+    Vec3 a = points[first], b = points[first + 1], c = points[first + 2];
+    double area = twice_area(a, b, c);
     if (!(area > 0)) continue;
 
     for (int y = int(std::min({a[1], b[1], c[1]})); y <= int(std::max({a[1], b[1], c[1]})); y++) {
       for (int x = int(std::min({a[0], b[0], c[0]})); x <= int(std::max({a[0], b[0], c[0]})); x++) {
-        Vec3 p = {x + 0.5f, y + 0.5f, 0};
+        Vec3 p = {x + 0.5, y + 0.5, 0};
         Vec3 weights = {twice_area(p, b, c) / area, twice_area(a, p, c) / area, twice_area(a, b, p) / area};
-        float nearness = weights[0] * a[2] + weights[1] * b[2] + weights[2] * c[2];
-        if (std::ranges::min(weights) < -1e-5f || nearness <= nearest.at(y * side + x)) continue;
+        double nearness = weights[0] * a[2] + weights[1] * b[2] + weights[2] * c[2];
+        if (std::ranges::min(weights) < -1e-5 || nearness <= nearest.at(y * side + x)) continue;
 
-        float normal[3] = {};
+        Vec3 normal = {};
         for (int corner = 0; corner < 3; corner++) {
           for (int k = 0; k < 3; k++) normal[k] += weights[corner] * model.vertices[triangle[corner]].normal[k];
         }

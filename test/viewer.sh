@@ -48,4 +48,7 @@ for exponent in -149 -126 -60 0 60 104; do
   done
 done
 
+# A folder can be opened, but reading it fails.
+test "$(./viewer . 30 actual.pgm 2>&1)" = "viewer: can't read ." || fail "a failed read is reported"
+
 exit $status

@@ -40,6 +40,7 @@ Model load_obj(const char *path) {
     }
   }
 
+  if (file.bad()) throw std::runtime_error(std::string("can't read ") + path);
   return model;
 }
 

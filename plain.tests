@@ -286,6 +286,17 @@ fn expect_agreement(model: Model, degrees: Degrees, layout: Layout) {
   var count = model.vertices.size
   creased = with_copies(model.indices, fan_of, edit count)
   expect actual.indices == with_copies(creased, patch_of, edit count)
+
+  // A vertex is only mirrored if one of its faces is.
+  var mirrored = Set<u32>()
+  for number, corner in corners {
+    if corner.is_mapped() and corner.handedness < 0 { mirrored.add(actual.indices[number]) }
+  }
+
+  if layout.texture is none { return }
+  for number, vertex in actual.indices {
+    expect actual.handedness(number) == if mirrored.has(vertex) { -1 } else { 1 }
+  }
 }
 
 // The proofs stop at crowded edges, where the library only tries some of the pairs.
@@ -308,6 +319,25 @@ fn expect_sharing(model: Model, degrees: Degrees) {
       if is_smooth(a, b, F64(degrees)) { expect actual.normal(i) == actual.normal(j) }
       if is_seamless(a, b, F64(degrees)) { expect actual.tangent(i) == actual.tangent(j) }
     }
+  }
+}
+
+// Scaling by a power of two rounds nothing.
+test "a model's size changes nothing, even on a crowded edge" (seed: u64, degrees: Degrees) {
+  model = each(tangle(seed), book(seed))
+  exponent = each(-140, -60, 60, 120)
+  var scaled = copy model
+  for edit vertex in scaled.vertices {
+    for edit number in vertex { number = number.ldexp(exponent) }
+  }
+
+  actual = shaded(scaled, F32(degrees))
+  expected = shaded(model, F32(degrees))
+  expect actual.indices == expected.indices
+  for corner in 0..model.indices.size {
+    expect actual.normal(corner) == expected.normal(corner)
+    expect actual.tangent(corner) == expected.tangent(corner)
+    expect actual.handedness(corner) == expected.handedness(corner)
   }
 }
 

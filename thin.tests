@@ -175,6 +175,21 @@ test "a long thin bar and a small box far away have six flat sides" {
   for corner in 0..36 { expect box.normal(corner) == cube_normals[corner / 6] }
 }
 
+test "the faces at the tip of a long thin spike don't count as canceling out" {
+  model = Model {
+    vertices: [
+      [0.005, 0, 0, 0, 0],
+      [0, 0.005, 0, 0, 0],
+      [-0.005, 0, 0, 0, 0],
+      [0, -0.005, 0, 0, 0],
+      [0, 0, -10_000, 0, 0],
+    ],
+    indices: [4, 1, 0, 4, 2, 1, 4, 3, 2, 4, 0, 3],
+  }
+
+  expect is_close(shaded(model, 100, untextured).normal(0), vec3(0, 0, -1))
+}
+
 // Two texture coordinates are tiny, as sines and cosines that were meant to be zero are.
 test "a needle in the texture has its tangent and its w, whichever corner is first" {
   first = u32(each(0..3))

@@ -1,4 +1,6 @@
 // Tests what only a C++ caller can show: its own structs, its threads and its memory.
+#include <sys/mman.h>
+
 #include <cmath>
 #include <cstdio>
 #include <cstdlib>
@@ -95,6 +97,19 @@ void a_broken_model_is_refused_with_a_reason() {
   CHECK(has_same_bytes(model, before));
 }
 
+// The indices only take address space, and can't be written.
+void a_model_that_32_bits_might_not_number_is_refused() {
+  size_t count = UINT32_MAX, size = count * sizeof(uint32_t);
+  void *indices = mmap(nullptr, size, PROT_READ, MAP_PRIVATE | MAP_ANONYMOUS | MAP_NORESERVE, -1, 0);
+  CHECK(indices != MAP_FAILED);
+
+  uint8_t vertex[sizeof(Vertex)] = {};
+  creases_IntOrProblem result =
+      creases_shade({vertex, sizeof vertex}, 1, &vertex_layout, {static_cast<uint32_t *>(indices), count}, 30);
+  CHECK(result.kind == creases_IntOrProblem_failed && result.failed.kind == creases_Problem_too_large);
+  munmap(indices, size);
+}
+
 void empty_buffers_may_be_null() {
   Model model;
   creases_IntOrProblem result = try_shade(model, 0, 30);
@@ -158,6 +173,7 @@ int main() {
   a_mirrored_seam_splits_tangents_and_not_normals();
   one_vertex_too_few_changes_nothing();
   a_broken_model_is_refused_with_a_reason();
+  a_model_that_32_bits_might_not_number_is_refused();
   empty_buffers_may_be_null();
   packed_vertices_need_no_alignment();
   running_out_of_memory_changes_nothing();

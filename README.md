@@ -52,11 +52,12 @@ int main() {
 - A tangent points the way that u grows, and v grows toward `w * cross(normal, tangent)`. They aren't
   MikkTSpace's, so a normal map that was baked for those may look slightly different. For normals
   alone, write `.texture = {}`.
-- Threads may shade different buffers at once. The two buffers mustn't overlap.
+- Threads may shade different buffers at once. The two buffers mustn't overlap, or the call aborts.
 
-A million triangles take from 0.3 to 1.2 seconds on one core, depending on their shape and order, and
-up to about 460 MB of scratch memory. Running out aborts the process, unless the call is inside
-`creases_TRY`, as [tests.cpp](hosts/cpp/tests.cpp) shows. [NOTES.md](NOTES.md) has the finer rules.
+A million triangles in a smooth grid take about 0.3 seconds on one core, and 140 MB of scratch memory.
+Scattered at random over three million vertices, they take 3 seconds and 520 MB. Running out aborts
+the process, unless the call is inside `creases_TRY`, as [tests.cpp](hosts/cpp/tests.cpp) shows.
+[NOTES.md](NOTES.md) has the finer rules, and two cases where rounding can show.
 
 ## What's proved
 These hold for every input and every layout, unless memory runs out.
@@ -72,9 +73,10 @@ These hold for every input and every layout, unless memory runs out.
 - Faces that are joined around a point by smooth edges have the same normal there. If those edges
   have no seam in the texture, they have the same tangent too. The proof stops at a *crowded* edge,
   which is one with more than two faces on it, as on a two-sided sheet.
-- Each corner of a triangle with an area is given the average of its own face and faces that smooth
-  edges join to it, and no other face counts. So is its tangent, over edges with no seam, if it has an
-  area in the texture.
+- At each corner of a triangle with an area, the normal is worked out from its own face and faces that
+  smooth edges join to it, and no other face counts. If it has an area in the texture, its tangent is
+  worked out from that normal and the faces that are joined with no seam. That either then points the
+  right way is only tested.
 - Two faces with an area only share a vertex if they're joined there. If both have an area in the
   texture, they have to be joined with no seam.
 - A corner's w is -1 if its own face is mirrored and 1 if it's upright, whatever its neighbors are.
@@ -93,8 +95,8 @@ These hold for every input and every layout, unless memory runs out.
   vertex and nothing overlaps the normal or the tangent. With those, and a vertex count that fits the
   buffer, a mesh with whole triangles, indices in range and finite numbers is refused only for lack of
   room, or for having 2³² or more vertices and indices in all.
-- Every call ends, and no index, sum or conversion can go out of range. Just one check is left that
-  could abort, which is given below.
+- Every call ends, and no index, sum or conversion can go out of range. If the buffers don't overlap,
+  just one check is left that could abort, which is given below.
 
 [rules.stet](src/rules.stet) says what joined means, and [results.stet](src/results.stet) says what's
 written. The proofs take Stet's own libraries on trust.
@@ -109,7 +111,8 @@ The first three are compared with a plain version in [plain.tests](plain.tests),
 meshes in random layouts.
 - The floating-point arithmetic, which the proofs take as it comes: each triangle's own normal,
   tangent and corner angles, whether it has an area, whether it's mirrored, the limit that a crease
-  angle stands for, and scaling an average to unit length.
+  angle stands for, scaling an average to unit length, what happens when faces cancel out, and
+  turning a tangent to lie at right angles to its normal.
 - That every smooth pair of faces on a crowded edge is joined.
 - Which triangle keeps a vertex, and the order of the copies.
 - That every corner gets a unit normal, and a unit tangent at right angles to it.
@@ -117,3 +120,4 @@ meshes in random layouts.
 - Which reason a broken model is refused with.
 - Calls from C++, including from several threads, with too little memory, and on a million triangles.
   [test/hosts.sh](test/hosts.sh) runs those.
+- The viewer, whose pictures [test/viewer.sh](test/viewer.sh) compares.

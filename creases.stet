@@ -34,7 +34,7 @@ export fn shade(
 ) -> Size fails Problem {
   spec stride = Int(layout.stride)
 
-  // No input can fail a guard, or keep the call from ending.
+  // The call always ends, and only a normal that's zero or NaN could make it panic.
   claim never panics except [normal_is_broken]
   claim terminates
 

@@ -220,3 +220,55 @@ test "a triangle that's exactly in a line in the texture needs no copy, whicheve
   tile = shaded(model, 30)
   expect tile.vertex_count == 4 and tile.handedness(each(0..6)) == 1
 }
+
+// A square whose second triangle is in a line in the texture, until it's rounded.
+fn edge_on_square(u: F32, v: F32) -> Model {
+  Model {
+    vertices: [[0, 0, 0, 0.1, 0.2], [1, 0, 0, 0.9, 0.2], [1, 1, 0, 0.9, 1], [0, 1, 0, u, v]],
+    indices: [0, 1, 2, 0, 2, 3],
+  }
+}
+
+test "texture coordinates in a line don't bend a neighbor's tangent" {
+  model = each(edge_on_square(0.7, 0.8), edge_on_square(0.3, 0.4))
+  tile = shaded(model, 30)
+  expect tile.vertex_count == 4 and tile.indices == model.indices
+  for corner in 0..6 {
+    expect tile.normal(corner) == vec3(0, 0, 1) and tile.handedness(corner) == 1
+  }
+
+  for corner in 0..3 { expect is_close(tile.tangent(corner), vec3(1, 0, 0)) }
+}
+
+test "texture coordinates in a line need no spare room" {
+  model = edge_on_square(0.3, 0.4)
+  var bytes = model.bytes(), indices = copy model.indices
+  expect shade(edit bytes, 4, textured, edit indices, 30) == 4
+  expect indices == model.indices and shaded(model, 30).bytes.starts_with(bytes)
+}
+
+test "a triangle has no area in the texture once any of its angles there is over 179.99 degrees" {
+  // These heights make angles of 179.9885 and 179.9908 degrees, in a triangle that's mirrored.
+  (height, has_area) = each((F32(0.0001), true), (F32(0.00008), false))
+  (given, copied) = each(
+    ([u32(1), 0, 3], [u32(4), 5, 3]),
+    ([u32(0), 3, 1], [u32(4), 3, 5]),
+    ([u32(3), 1, 0], [u32(3), 4, 5]),
+  )
+  model = Model {
+    vertices: [[0, 0, 0, -1, 0], [1, 0, 0, 1, 0], [0, 1, 0, 0, 1], [0, -1, 0, 0, height]],
+    indices: [0, 1, 2, given[0], given[1], given[2]],
+  }
+
+  tile = shaded(model, 30)
+  if has_area {
+    expect tile.vertex_count == 6 and tile.indices[..3] == [0, 1, 2] and tile.indices[3..] == copied
+    for corner in 0..6 {
+      expect is_close(tile.tangent(corner), vec3(1, 0, 0))
+      expect tile.handedness(corner) == if corner < 3 { 1 } else { -1 }
+    }
+  } else {
+    expect tile.vertex_count == 4 and tile.indices == model.indices
+    for corner in 0..6 { expect tile.handedness(corner) == 1 }
+  }
+}

@@ -9,7 +9,8 @@ import ./creases { Layout, TextureLayout, shade }
 import ./shaded { Shaded, is_close, shaded }
 import ./src/samples { Model, any_layout, textured }
 
-// A triangle as seen from one of its corners, which is first in each array.
+// A triangle as seen from one of its corners, which is first in each array. Its handedness is 0 if
+// it has no area in the texture.
 data Corner { points: [Vec3<F64>; 3], uvs: [Vec2<F64>; 3], handedness: F64 }
 
 fn corners_of(model: Model) -> List<Corner> {
@@ -18,7 +19,8 @@ fn corners_of(model: Model) -> List<Corner> {
     [a, b, c] = [0, 1, 2].map(k => model.vertices[model.indices[first + (corner + k) % 3]])
       else panic("a triangle has three corners")
     uvs = [uv(a), uv(b), uv(c)]
-    Corner { points: [point(a), point(b), point(c)], uvs, handedness: sign_of_area(uvs) }
+    handedness = if is_in_line(uvs.map(at => Vec3.of(at, 0))) { 0.0 } else { sign_of_area(uvs) }
+    Corner { points: [point(a), point(b), point(c)], uvs, handedness }
   })
 }
 
@@ -52,10 +54,12 @@ fn Corner.normal(self) -> Vec3<F64> {
   one.cross(other).normalize_or_zero()
 }
 
-fn Corner.has_area(self) -> Bool {
-  [a, b, c] = @points
+fn Corner.has_area(self) -> Bool { @normal() != Vec3.zero() and not is_in_line(@points) }
+
+fn is_in_line(points: [Vec3<F64>]) -> Bool {
+  [a, b, c] = points else panic("a triangle has three corners")
   angles = [angle_between(b - a, c - a), angle_between(a - b, c - b), angle_between(a - c, b - c)]
-  @normal() != Vec3.zero() and not angles.any(angle => angle.to_degrees() > 179.99)
+  angles.any(angle => angle.to_degrees() > 179.99)
 }
 
 fn Corner.is_mapped(self) -> Bool { @has_area() and @handedness != 0 }
@@ -182,6 +186,16 @@ fn streaked(seed: u64) -> Model {
   model
 }
 
+// A tangle whose texture is squeezed until its triangles' widest angles are around 179.99 degrees.
+fn squeezed(seed: u64) -> Model {
+  var model = tangle(seed), rng = random.new(~seed)
+  for edit vertex in model.vertices {
+    (vertex[3], vertex[4]) = (F32(rng.float()), F32(0.0001 * rng.float()))
+  }
+
+  model.with_texture_turned(seed)
+}
+
 // Many triangles on one edge, at random angles and wound either way.
 fn book(seed: u64) -> Model {
   var rng = random.new(seed)
@@ -233,7 +247,7 @@ test "they agree if the texture coordinates are the position's own x and y" (
 }
 
 test "they agree however thin the triangles are in the texture" (seed: u64, degrees: Degrees) {
-  expect_agreement(streaked(seed), degrees, textured)
+  expect_agreement(each(streaked(seed), squeezed(seed)), degrees, textured)
 }
 
 test "they agree where two tangents come within 1e-7 of canceling" {
@@ -370,6 +384,34 @@ test "triangles in a line change nothing for the rest, however a model is turned
   }
 
   expect actual.vertex_count == expected.vertex_count
+}
+
+// This is settled on the grid too, so it holds whatever the limit is.
+test "texture coordinates in a line change nothing for the rest, however a texture is turned" (
+  seed: u64,
+  degrees: Degrees,
+) {
+  on_grid = tangle(seed)
+  is_flat = corners_of(on_grid).map(corner => sign_of_area(corner.uvs) == 0)
+  model = on_grid.with_texture_turned(seed)
+  actual = shaded(model, F32(degrees))
+  unturned = shaded(on_grid, F32(degrees))
+  expect actual.vertex_count == unturned.vertex_count and actual.indices == unturned.indices
+
+  // Here each of those triangles has a single point of the texture, and so no tangent to give.
+  var blanked = model.unshared()
+  for corner, edit vertex in blanked.vertices {
+    if is_flat[corner] { (vertex[3], vertex[4]) = (0, 0) }
+  }
+
+  expected = shaded(blanked, F32(degrees))
+  for number, corner in corners_of(model) {
+    expect actual.normal(number) == unturned.normal(number)
+    expect actual.handedness(number) == unturned.handedness(number)
+    if corner.has_area() and not is_flat[number] {
+      expect actual.tangent(number) == expected.tangent(number)
+    }
+  }
 }
 
 test "only normals, tangents and copies are written" (seed: u64, degrees: Degrees) {

@@ -272,3 +272,19 @@ test "a triangle has no area in the texture once any of its angles there is over
     for corner in 0..6 { expect tile.handedness(corner) == 1 }
   }
 }
+
+test "the limit in the texture is the same at any turn, and a needle there is a real face" (
+  seed: u64,
+) {
+  var rng = random.new(~seed)
+  [one, other] = List.filled_by(2, _ => 10.0.pow(60 * rng.float() - 30)) else panic("there are two")
+  degrees = each(90.0, 179.9899, 179.9901)
+  tip = vec2(degrees.to_radians().cos(), -degrees.to_radians().sin()) * other
+  vertices: List<[F32; 5]> = [[0; 5], [1, 0, 0, F32(one), 0], [0, 1, 0, F32(tip.x), F32(tip.y)]]
+
+  // The triangle is mirrored if it has an area in the texture.
+  first = u32(each(0..3))
+  model = Model { vertices, indices: [first, (first + 1) % 3, (first + 2) % 3] }
+  face = shaded(model.with_texture_turned(seed), 30)
+  expect face.handedness(0) == if degrees > 179.99 { 1 } else { -1 }
+}

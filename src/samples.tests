@@ -100,6 +100,18 @@ pub fn Model.turned(self, seed: u64) -> Model {
   Model { vertices, indices: @indices }
 }
 
+// The model with its texture turned at random about the origin, and those coordinates rounded.
+pub fn Model.with_texture_turned(self, seed: u64) -> Model {
+  var rng = random.new(seed)
+  angle = tau * rng.float()
+  vertices: List<[F32; 5]> = @vertices.map(([x, y, z, u, v]) => {
+    spun = vec2(u, v).to_f64().rotate(vec2(angle.cos(), angle.sin()))
+    [x, y, z, F32(spun.x), F32(spun.y)]
+  })
+
+  Model { vertices, indices: @indices }
+}
+
 // Adds a vertex that's a share of the way from one to another, and returns its number.
 pub fn Model.add_between(edit self, from: u32, to: u32, share: F32) -> u32 {
   var vertex = @vertices[from]

@@ -8,11 +8,6 @@
   disc whose texture wraps around it can point any way too. A limit of 1e-4, which is about 0.01
   degrees, would cover ordinary rounding, but the tip of a spike that's sharper than that would then
   get its first face's normal, where now it points along the spike.
-- **Should the limit of 179.99 degrees apply in the texture too?** It doesn't. A triangle has no area
-  in the texture only if that's exactly zero, so texture coordinates that were in a line until they
-  were rounded still give a tangent, and may count as mirrored. In 500 random turns of one such
-  texture, 242 needed copies, and 255 bent a neighbor's tangent, by up to 113 degrees. The limit would
-  stop that, but a real face whose texture is squeezed about 10,000 to 1 could lose its tangent.
 
 ## Rules that must always hold
 1. My model keeps its shape. Every triangle keeps its order and its exact corner positions, and each
@@ -28,6 +23,9 @@
 8. A triangle whose corners are in a line, which means that it has an angle of more than 179.99
    degrees, never bends another face's normal or tangent, never joins two faces, and never needs a
    copy. It keeps its place, its indices and its exact corner positions.
+9. A triangle whose texture coordinates are in a line, by the same limit, never bends another face's
+   tangent, never joins two faces' tangents, and never needs a copy for a tangent. It still counts
+   toward normals.
 
 ## Other rules
 - Faces are joined by their positions, and not by their indices. Importers repeat a vertex at every
@@ -52,7 +50,7 @@
   gets the normal (0, 0, 1).
 - A triangle with no area in the texture joins no tangents, and needs no copy for one. A vertex that
   only such triangles use gets some tangent at right angles to its normal, with a w of 1.
-- A needle is a real face however long it is, and whichever of its corners is first.
+- A needle is a real face, in space or in the texture, however long it is and whichever corner is first.
 - A position or texture coordinate that's infinite or NaN is refused, if a triangle uses it.
 - A layout is refused if a field sticks out of the vertex, or the normal or tangent overlaps a field.
 - Shading a mesh again at the same angle changes nothing.

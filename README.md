@@ -47,8 +47,12 @@ int main() {
 - An edge is sharp if its faces' normals differ by more than the crease angle, from 0 to 180 degrees.
 - A triangle with an angle of more than 179.99 degrees has its corners in a line, and counts as having
   no area. It keeps its indices, and has no effect on other faces. A long thin triangle with no such
-  angle is a real face. Coordinates that were rounded coarsely can move a point too far off its line
-  for this limit, and so can still leave a dent.
+  angle is a real face.
+- The same limit applies in the texture. A triangle with no area there still counts toward normals,
+  but toward no tangent or w, and needs no copy for one. So a texture that's squeezed about 10,000 to 1
+  can lose its tangent.
+- Coordinates that were rounded coarsely can move a point too far off its line for this limit, and so
+  can still leave a dent or bend a tangent.
 - A tangent points the way that u grows, and v grows toward `w * cross(normal, tangent)`. They aren't
   MikkTSpace's, so a normal map that was baked for those may look slightly different. For normals
   alone, write `.texture = {}`.

@@ -196,6 +196,14 @@ fn squeezed(seed: u64) -> Model {
   model.with_texture_turned(seed)
 }
 
+// Two faces with no seam between them, whose tangents' average is only `length` long.
+fn opposed(length: F32) -> Model {
+  Model {
+    vertices: [[0, 0, 0, 0, 0], [0, 1, 0, 0, 1], [length, 1, 0, 1, 0], [-length, 1, 0, -1, 0]],
+    indices: [0, 2, 1, 0, 1, 3],
+  }
+}
+
 // Many triangles on one edge, at random angles and wound either way.
 fn book(seed: u64) -> Model {
   var rng = random.new(seed)
@@ -251,6 +259,10 @@ test "they agree however thin the triangles are in the texture" (seed: u64, degr
 }
 
 test "they agree where two tangents come within 1e-7 of canceling" {
+  expect_agreement(opposed(2.6e-8), 110, textured)
+}
+
+test "they agree where a triangle in a line in the texture would nearly cancel a tangent" {
   expect_agreement(streaked(2664956362136231135), 110, textured)
 }
 

@@ -6,7 +6,7 @@ import vectors { Vec2, Vec3 }
 import ./mesh { Mesh }
 
 // Rounding leaves corners that were in a line with a tiny area, which may face any way. So a
-// triangle with an angle of more than this counts as having none.
+// triangle with an angle of more than this counts as having none, in space or in the texture.
 const widest_degrees = 179.99
 
 // At that angle, a side leaves the line of the one before it with this slope.
@@ -45,9 +45,7 @@ pub fn faces_of(mesh: Mesh) -> List<Face> {
 
 // Returns none if the triangle has no area.
 fn normal_of(a: Vec3<F64>, b: Vec3<F64>, c: Vec3<F64>) -> Vec3<F64>? {
-  if runs_straight(b - a, c - b) or runs_straight(c - b, a - c) or runs_straight(a - c, b - a) {
-    return none
-  }
+  if is_in_line(a, b, c) { return none }
 
   area_vector(a, b, c).normalize()
 }
@@ -67,6 +65,10 @@ inline fn is_far_tip(one: Vec3<F64>, other: Vec3<F64>) -> Bool {
   across.z.abs() < limit and across.y.abs() < limit and across.dot(across) < limit * limit
 }
 
+inline fn is_in_line(a: Vec3<F64>, b: Vec3<F64>, c: Vec3<F64>) -> Bool {
+  runs_straight(b - a, c - b) or runs_straight(c - b, a - c) or runs_straight(a - c, b - a)
+}
+
 // Whether the angle between a side and the next is over the limit. Each corner is judged by its own
 // two sides, since the area as seen from a far tip can be mostly rounding error.
 fn runs_straight(side: Vec3<F64>, next: Vec3<F64>) -> Bool {
@@ -78,11 +80,13 @@ fn mapping_of(mesh: Mesh, triangle: Size) -> Mapping {
   if not mesh.has_texture() { return :unmapped }
 
   [a, b, c] = mesh.uv_triangle(triangle)
+  if is_in_line(Vec3.of(a, 0), Vec3.of(b, 0), Vec3.of(c, 0)) { return :unmapped }
+
   area = uv_area(a, b, c)
   if area > 0 { :upright } else if area < 0 { :mirrored } else { :unmapped }
 }
 
-// Twice a triangle's area in the texture. Its sign is exact, whichever corner is first.
+// Twice a triangle's area in the texture. Its sign is exact, even from the far tip of a needle.
 fn uv_area(a: Vec2<F64>, b: Vec2<F64>, c: Vec2<F64>) -> F64 {
   (one, other) = (b - a, c - a)
   (left, right) = (one.x * other.y, one.y * other.x)

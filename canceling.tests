@@ -1,5 +1,7 @@
 // Tests faces whose normals or tangents cancel out, or nearly do.
 
+import math { tau }
+import random
 import vectors { Vec3, vec3 }
 import ./shaded { is_close, shaded }
 import ./src/samples { Model, untextured }
@@ -61,4 +63,74 @@ test "the faces at a spike's tip cancel out once their average is no longer than
 
   spike = shaded(model, 100, untextured)
   expect spike.vertex_count == 5 and is_close(spike.normal(0), normal)
+}
+
+type Sides = u32 where 3 <= it <= 12
+
+// A vertex on the rim of a regular polygon, whose u counts the sides from the start.
+fn on_rim(step: u32, sides: Sides) -> [F32; 5] {
+  turn = tau * F64(step % sides) / F64(sides)
+  [F32(turn.cos()), F32(turn.sin()), 0, F32(step), 0]
+}
+
+// The first triangle that uses a vertex, by itself, and the vertex's corner in it.
+fn first_face(model: Model, vertex: u32) -> (Model, Size) {
+  corner = model.indices.find(vertex) else panic("the vertex is used")
+  (Model { ..model, indices: model.indices.chunk(corner / 3, 3) }, corner % 3)
+}
+
+test "a two-sided sheet has its first faces' normals, however it's cut and turned" (
+  seed: u64,
+  sides: Sides,
+) {
+  var rng = random.new(~seed)
+  var flat = Model {
+    vertices: List.filled_by(sides, step => on_rim(u32(step), sides)),
+    indices: [],
+  }
+
+  back = u32(rng.below(sides))
+  for step in u32(1)..sides - 1 {
+    flat.scatter([0, step, step + 1], edit rng)
+    flat.scatter([back, (back + step + 1) % sides, (back + step) % sides], edit rng)
+  }
+
+  model = flat.turned(seed)
+  sheet = shaded(model, 180, untextured)
+  expect sheet.vertex_count == sides
+  for corner, vertex in model.indices {
+    (face, at) = first_face(model, vertex)
+    expect is_close(sheet.normal(corner), shaded(face, 180).normal(at))
+  }
+}
+
+test "a wrapped texture's middle has its first face's tangent, however it's cut and turned" (
+  seed: u64,
+  sides: Sides,
+) {
+  var rng = random.new(~seed), flat = Model { vertices: [[0, 0, 0, 0.5, 1]], indices: [] }
+  for step in u32(0)..=sides { flat.vertices.push(on_rim(step, sides)) }
+  for step in u32(1)..=sides { flat.scatter([0, step, step + 1], edit rng) }
+
+  model = flat.turned(seed)
+  disc = shaded(model, 30)
+  (face, at) = first_face(model, 0)
+  expected = shaded(face, 30).tangent(at)
+  expect disc.indices == model.indices
+  for corner, vertex in model.indices {
+    if vertex == 0 { expect is_close(disc.tangent(corner), expected) }
+  }
+}
+
+test "a tangent that's nearly along its normal doesn't count as canceling out" {
+  // A needle gives the tangent, and the face that's folded up from it gives most of the normal.
+  width = each(F32(1e-4), 1e-7)
+  u = each(F32(1), -1)
+  model = Model {
+    vertices: [[0, 0, 0, 0, 0], [width, 1, 0, u, 1], [0, 1, 0, 0, 1], [0, 0, 1, 0, 0]],
+    indices: [0, 1, 2, 0, 2, 3],
+  }
+
+  fold = shaded(model, 100)
+  expect is_close(fold.tangent(0), vec3(0, F64(u), 0).cross(fold.normal(0)))
 }

@@ -113,7 +113,7 @@ fn average(corners: [Corner], group: [Int], direction: fn(Corner) -> Vec3<F64>) 
   var sum = Vec3<F64>.zero()
   for number in group { sum += direction(corners[number]) * corners[number].angle() }
   weight = group.sum(number => corners[number].angle())
-  if sum.length() > 1e-8 * weight { sum.normalize() } else { none }
+  if sum.length() / weight > 0.0001 { sum.normalize() } else { none }
 }
 
 // Returns the indices once each group has a vertex of its own. The first group to use a vertex
@@ -258,8 +258,8 @@ test "they agree however thin the triangles are in the texture" (seed: u64, degr
   expect_agreement(each(streaked(seed), squeezed(seed)), degrees, textured)
 }
 
-test "they agree where two tangents come within 1e-7 of canceling" {
-  expect_agreement(opposed(2.6e-8), 110, textured)
+test "they agree where two tangents come close to the limit for canceling out" {
+  expect_agreement(opposed(each(F32(2.6e-8), 0.000099, 0.000101)), 110, textured)
 }
 
 test "they agree where a triangle in a line in the texture would nearly cancel a tangent" {
@@ -267,7 +267,8 @@ test "they agree where a triangle in a line in the texture would nearly cancel a
 }
 
 test "they agree where a thin corner decides between two faces that nearly cancel" {
-  expect_agreement(splintered(12297, miss: 0.0002), 132, textured)
+  // The first seed has an average that's just over the limit, and the second one that's under it.
+  expect_agreement(splintered(each(u64(3), 12297), miss: 0.0002), 132, textured)
 }
 
 fn expect_agreement(model: Model, degrees: Degrees, layout: Layout) {

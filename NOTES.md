@@ -1,13 +1,7 @@
 # Notes
 
 ## Open questions about the spec
-- **Should faces count as canceling out if they miss only by rounding?** The limit of 1e-8 is finer
-  than a float's rounding, so often they don't, and the rounding picks the direction. Take a flat
-  two-sided square whose back is cut along the other diagonal. At a crease angle of 180, 101 of 500
-  random turns bent its normals, by up to 90 degrees. At 179, none did. The tangent at the middle of a
-  disc whose texture wraps around it can point any way too. A limit of 1e-4, which is about 0.01
-  degrees, would cover ordinary rounding, but the tip of a spike that's sharper than that would then
-  get its first face's normal, where now it points along the spike.
+None.
 
 ## Rules that must always hold
 1. My model keeps its shape. Every triangle keeps its order and its exact corner positions, and each
@@ -26,6 +20,7 @@
 9. A triangle whose texture coordinates are in a line, by the same limit, never bends another face's
    tangent, never joins two faces' tangents, and never needs a copy for a tangent. It still counts
    toward normals.
+10. Faces that cancel out still share one unit normal.
 
 ## Other rules
 - Faces are joined by their positions, and not by their indices. Importers repeat a vertex at every
@@ -39,7 +34,7 @@
   sheet stay smooth.
 - Faces aren't joined if they only touch at a point, or if they're wound against each other.
 - Each face counts toward a normal or a tangent by the angle of its corner. If the faces cancel out,
-  so that their average is no longer than 1e-8, the first of them decides.
+  so that the average of their unit directions is no longer than 0.0001, the first of them decides.
 - Faces share a tangent across a smooth edge if both or neither are mirrored, and their texture
   coordinates agree at both of its ends.
 - Of the triangles that have an area, the first to use a vertex keeps it. The vertex's tangent is that

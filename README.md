@@ -51,8 +51,11 @@ int main() {
 - The same limit applies in the texture. A triangle with no area there still counts toward normals,
   but toward no tangent or w, and needs no copy for one. So a texture that's squeezed about 10,000 to 1
   can lose its tangent.
-- Coordinates that were rounded coarsely can move a point too far off its line for this limit, and so
-  can still leave a dent or bend a tangent.
+- Faces cancel out if the average of their unit normals or tangents, weighted by corner angle, is no
+  longer than 0.0001. The first of them then decides. So the tip of a spike that's sharper than about
+  0.01 degrees gets its first face's normal.
+- Coordinates that were rounded coarsely can still miss either limit, and leave a dent or bend a
+  tangent.
 - A tangent points the way that u grows, and v grows toward `w * cross(normal, tangent)`. They aren't
   MikkTSpace's, so a normal map that was baked for those may look slightly different. For normals
   alone, write `.texture = {}`.
@@ -61,7 +64,7 @@ int main() {
 A million triangles in a smooth grid take about 0.3 seconds on one core, and 140 MB of scratch memory.
 Scattered at random over three million vertices, they take 3 seconds and 520 MB. Running out aborts
 the process, unless the call is inside `creases_TRY`, as [tests.cpp](hosts/cpp/tests.cpp) shows.
-[NOTES.md](NOTES.md) has the finer rules, and two cases where rounding can show.
+[NOTES.md](NOTES.md) has the finer rules.
 
 ## What's proved
 These hold for every input and every layout, unless memory runs out.

@@ -176,12 +176,13 @@ test "a long thin bar and a small box far away have six flat sides" {
 }
 
 test "the faces at the tip of a long thin spike don't count as canceling out" {
+  // Their average is 0.000106 long, and their angles add up to less than 0.001.
   model = Model {
     vertices: [
-      [0.005, 0, 0, 0, 0],
-      [0, 0.005, 0, 0, 0],
-      [-0.005, 0, 0, 0, 0],
-      [0, -0.005, 0, 0, 0],
+      [1.5, 0, 0, 0, 0],
+      [0, 1.5, 0, 0, 0],
+      [-1.5, 0, 0, 0, 0],
+      [0, -1.5, 0, 0, 0],
       [0, 0, -10_000, 0, 0],
     ],
     indices: [4, 1, 0, 4, 2, 1, 4, 3, 2, 4, 0, 3],

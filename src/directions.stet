@@ -6,7 +6,11 @@ import ./groups { Groups, no_group }
 import ./rules { Link }
 import ./surface { Surface }
 
-// When unit vectors cancel to less than this, what's left is rounding error and not a direction.
+// Faces cancel out if the average of their unit directions is no longer than this. What's left may
+// come from the rounding of their coordinates.
+const canceled_length = 1e-4
+
+// A unit vector is along a normal if no more than this is left of it at right angles to the normal.
 const noise = 1e-8
 
 type Total { sum: Vec3<F64> = Vec3.zero(), weight: F64 = 0 }
@@ -19,7 +23,8 @@ pub spec fn average(surface: Surface, groups: Groups, link: Link, group: u32) ->
 
   angles = corner_angles(surface.mesh)
   Total { sum, weight } = total_of(surface, groups, link, angles, group, angles.size)
-  unit(sum, weight) else direction_of(surface, link, groups.first_corners[group] / 3)
+  unit(sum, canceled_length * weight)
+    else direction_of(surface, link, groups.first_corners[group] / 3)
 }
 
 // Adds up a group's corners among the first `count`.
@@ -88,7 +93,7 @@ pub inline fn average_by_group(
 
   List.filled_by(
     groups.count(),
-    group => unit(totals[group].sum, totals[group].weight)
+    group => unit(totals[group].sum, canceled_length * totals[group].weight)
       else direction_of(surface, link, groups.first_triangle(group)),
   )
 }
@@ -111,11 +116,11 @@ inline fn direction_of(surface: Surface, link: Link, triangle: Size) -> Vec3<F64
 pub fn tangent_toward(direction: Vec3<F64>, normal: Vec3<F64>) -> Vec3<F64>? {
   claim never panics
 
-  unit(direction - normal * normal.dot(direction), 1) else normal.unit_perpendicular()
+  unit(direction - normal * normal.dot(direction), noise) else normal.unit_perpendicular()
 }
 
-// Normalizes a sum of vectors whose lengths add up to `weight`, unless they've canceled out.
-fn unit(sum: Vec3<F64>, weight: F64) -> Vec3<F64>? {
-  length = sum.length()
-  if length > noise * weight { sum / length } else { none }
+// Normalizes a vector, unless it's no longer than the limit.
+fn unit(vector: Vec3<F64>, limit: F64) -> Vec3<F64>? {
+  length = vector.length()
+  if length > limit { vector / length } else { none }
 }

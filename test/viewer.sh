@@ -51,4 +51,24 @@ done
 # A folder can be opened, but reading it fails.
 test "$(./viewer . 30 actual.pgm 2>&1)" = "viewer: can't read ." || fail "a failed read is reported"
 
+# Prints the corners of a square, and then the line $1.
+square() {
+  printf 'v %s\n' "0 0 0" "1 0 0" "1 1 0" "0 1 0"
+  printf '%s\n' "$1"
+}
+
+# Prints all that the viewer does with the model on standard input, at a crease angle of $1.
+outcome() {
+  rm -f actual.pgm
+  ./viewer /dev/stdin "$1" actual.pgm 2>errors && echo "exit 0" || echo "exit $?"
+  sed 's/^/error: /' errors
+  if test -e actual.pgm; then cksum <actual.pgm; fi
+}
+
+triangle=$(square "f 1 2 3" | outcome 30)
+test "$triangle" = "$(printf '4 vertices became 4\nexit 0\n' && cksum <actual.pgm)" || fail "a triangle is drawn"
+
+mark=$(printf '\357\273\277')
+test "$({ printf %s "$mark" && square "f 1 2 3"; } | outcome 30)" = "$triangle" || fail "a byte order mark"
+
 exit $status

@@ -71,4 +71,12 @@ test "$triangle" = "$(printf '4 vertices became 4\nexit 0\n' && cksum <actual.pg
 mark=$(printf '\357\273\277')
 test "$({ printf %s "$mark" && square "f 1 2 3"; } | outcome 30)" = "$triangle" || fail "a byte order mark"
 
+# A mark changes nothing, whatever comes after it. That includes a file that already has one.
+for first in "v 2 0 1" " v 2 0 1" "$(printf 'v 2 0 1\r')" "${mark}v 2 0 1" "v 2" "f 1 3 4" "f x" "# v 2 0 1" ""; do
+  for rest in "" "$(echo && square "f 1 2 3")" "$(echo && square "f 2 3 5")"; do
+    test "$(printf %s "$mark$first$rest" | outcome 30)" = "$(printf %s "$first$rest" | outcome 30)" ||
+      fail "a byte order mark before '$first'"
+  done
+done
+
 exit $status

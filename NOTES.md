@@ -49,3 +49,4 @@ None.
 - A position or texture coordinate that's infinite or NaN is refused, if a triangle uses it.
 - A layout is refused if a field sticks out of the vertex, or the normal or tangent overlaps a field.
 - Shading a mesh again at the same angle changes nothing.
+- The viewer gives the same picture, words and exit code if a file begins with a UTF-8 byte order mark.

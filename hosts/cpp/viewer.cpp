@@ -6,6 +6,7 @@
 #include <fstream>
 #include <iostream>
 #include <sstream>
+#include <string_view>
 
 #include "model.hpp"
 
@@ -16,13 +17,21 @@ using Vec3 = std::array<double, 3>;
 
 constexpr int side = 400;  // The width and height of each view, in pixels.
 
+std::string without_byte_order_mark(std::string_view line) {
+  constexpr std::string_view mark = "\xEF\xBB\xBF";
+  while (line.starts_with(mark)) line.remove_prefix(mark.size());
+  return std::string(line);
+}
+
 // Reads only positions and convex faces.
 Model load_obj(const char *path) {
   std::ifstream file(path);
   if (!file) throw std::runtime_error(std::string("can't open ") + path);
 
   Model model;
-  for (std::string line, word; std::getline(file, line);) {
+  bool is_first = true;
+  for (std::string line, word; std::getline(file, line); is_first = false) {
+    if (is_first) line = without_byte_order_mark(line);
     std::istringstream words(line.substr(0, line.find('#')));
     if (!(words >> word)) continue;
 

@@ -79,4 +79,17 @@ for first in "v 2 0 1" " v 2 0 1" "$(printf 'v 2 0 1\r')" "${mark}v 2 0 1" "v 2"
   done
 done
 
+# Expects the square with the line $1, at a crease angle of $2, to give just the error $3.
+expect_refusal() {
+  test "$(square "$1" | outcome "$2")" = "$(printf 'exit 1\nerror: viewer: %s' "$3")" || fail "$3"
+}
+
+expect_triangle() {
+  test "$(square "$1" | outcome "$2")" = "$triangle" || fail "'$1' at $2 degrees"
+}
+
+for line in "f 1 2 x" "f 1 2 3x" "f 1 2 99999999999"; do expect_refusal "$line" 30 "bad face: $line"; done
+for line in "f 1/1/1 2//2 3/3" "f -4 -3 -2"; do expect_triangle "$line" 30; done
+for angle in abc 30x; do expect_refusal "f 1 2 3" "$angle" "bad crease angle: $angle"; done
+
 exit $status

@@ -50,3 +50,7 @@ None.
 - A layout is refused if a field sticks out of the vertex, or the normal or tangent overlaps a field.
 - Shading a mesh again at the same angle changes nothing.
 - The viewer gives the same picture, words and exit code if a file begins with a UTF-8 byte order mark.
+- If a face's entry, up to its first slash, isn't a whole number or is too large to read, the viewer
+  says `viewer: bad face: ` and the line. If a vertex's coordinate or the crease angle isn't wholly a
+  number that it can read, it says `viewer: bad vertex: ` and the line, or `viewer: bad crease angle: `
+  and what it was given. Each goes to standard error, exits with 1, and writes no picture.

@@ -2,11 +2,14 @@
 // every edge smooth, and on the right with its creases.
 #include <algorithm>
 #include <array>
+#include <cctype>
 #include <cmath>
 #include <fstream>
 #include <iostream>
+#include <optional>
 #include <sstream>
 #include <string_view>
+#include <type_traits>
 
 #include "model.hpp"
 
@@ -23,6 +26,23 @@ std::string without_byte_order_mark(std::string_view line) {
   return std::string(line);
 }
 
+// Returns nothing unless all of the text is one int or float, and it fits.
+template <class Number>
+std::optional<Number> parse(const std::string &text) try {
+  size_t used;
+  Number number;
+  if constexpr (std::is_same_v<Number, int>) number = std::stoi(text, &used);
+  else number = std::stof(text, &used);
+  return used == text.size() ? std::optional(number) : std::nullopt;
+} catch (const std::logic_error &) {  // This covers both invalid_argument and out_of_range.
+  return std::nullopt;
+}
+
+// Returns whether all of the next word is a number. Unlike stof, a stream can read the tiniest floats.
+bool read_coordinate(std::istream &words, float &number) {
+  return words >> number && (words.eof() || std::isspace(words.peek()));
+}
+
 // Reads only positions and convex faces.
 Model load_obj(const char *path) {
   std::ifstream file(path);
@@ -36,13 +56,16 @@ Model load_obj(const char *path) {
     if (!(words >> word)) continue;
 
     if (word == "v") {
-      float *p = model.vertices.emplace_back().position;
-      if (!(words >> p[0] >> p[1] >> p[2])) throw std::runtime_error("bad vertex: " + line);
+      for (float &coordinate : model.vertices.emplace_back().position) {
+        if (!read_coordinate(words, coordinate)) throw std::runtime_error("bad vertex: " + line);
+      }
     } else if (word == "f") {
       std::vector<uint32_t> face;
       while (words >> word) {
-        int number = std::stoi(word);  // It counts from 1, or back from the end if it's negative.
-        face.push_back(uint32_t(number < 0 ? int(model.vertices.size()) + number : number - 1));
+        // It counts from 1, or back from the end if it's negative.
+        std::optional<int> number = parse<int>(word.substr(0, word.find('/')));
+        if (!number) throw std::runtime_error("bad face: " + line);
+        face.push_back(uint32_t(*number < 0 ? int(model.vertices.size()) + *number : *number - 1));
       }
 
       for (size_t k = 2; k < face.size(); k++) model.indices.insert(model.indices.end(), {face[0], face[k - 1], face[k]});
@@ -138,7 +161,9 @@ int main(int argc, char **argv) try {
   Model creased = load_obj(argv[1]), melted = creased;
   size_t loaded = creased.vertices.size();
   shade(melted, 180);
-  shade(creased, std::stof(argv[2]));
+  std::optional<float> degrees = parse<float>(argv[2]);
+  if (!degrees) throw std::runtime_error(std::string("bad crease angle: ") + argv[2]);
+  shade(creased, *degrees);
   save_side_by_side(argv[3], draw(melted), draw(creased));
   std::cout << loaded << " vertices became " << creased.vertices.size() << "\n";
 } catch (const std::exception &error) {

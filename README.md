@@ -89,6 +89,8 @@ These hold for every input and every layout, unless memory runs out.
 - A corner's w is -1 if its own face is mirrored and 1 if it's upright, whatever its neighbors are.
 - A triangle with no area keeps its indices, joins no faces, counts toward no normal or tangent, and
   needs no copy. A vertex that only such triangles use gets the normal (0, 0, 1).
+- A triangle with no area in the texture joins no tangents, counts toward none, and needs no copy for
+  one. Finding the triangles of either kind is only tested.
 
 **Capacity**
 - Every copy is needed: nothing can keep those faces apart with fewer, short of merging or reusing
@@ -117,9 +119,9 @@ smallest float to the largest.
 The first three are compared with a plain version in [plain.tests](plain.tests), on random tangled
 meshes in random layouts.
 - The floating-point arithmetic, which the proofs take as it comes: each triangle's own normal,
-  tangent and corner angles, whether it has an area, whether it's mirrored, the limit that a crease
-  angle stands for, scaling an average to unit length, what happens when faces cancel out, and
-  turning a tangent to lie at right angles to its normal.
+  tangent and corner angles, whether it has an area in space and in the texture, whether it's mirrored,
+  the limit that a crease angle stands for, scaling an average to unit length, when faces cancel out
+  and what happens then, and turning a tangent to lie at right angles to its normal.
 - That every smooth pair of faces on a crowded edge is joined.
 - Which triangle keeps a vertex, and the order of the copies.
 - That every corner gets a unit normal, and a unit tangent at right angles to it.
@@ -127,4 +129,4 @@ meshes in random layouts.
 - Which reason a broken model is refused with.
 - Calls from C++, including from several threads, with too little memory, and on a million triangles.
   [test/hosts.sh](test/hosts.sh) runs those.
-- The viewer, whose pictures [test/viewer.sh](test/viewer.sh) compares.
+- The viewer, whose pictures, words and exit codes [test/viewer.sh](test/viewer.sh) compares.

@@ -21,15 +21,27 @@ None.
    tangent, never joins two faces' tangents, and never needs a copy for a tangent. It still counts
    toward normals.
 10. Faces that cancel out still share one unit normal.
+11. A crease that my smoothing groups ask for is never smoothed over, at any crease angle. A face bends
+    another's normal or tangent at a point only if edges that both the groups and the angle allow join
+    them there.
+12. Giving every triangle the same value, other than 0, gives exactly the answer of giving no list.
+13. Rules 1 to 10 hold with smoothing groups too, and are checked as strongly.
 
 ## Other rules
 - Faces are joined by their positions, and not by their indices. Importers repeat a vertex at every
   texture seam, and going by index would leave a line in the lighting there. So a crease can't be
-  forced by repeating vertices: only the angle makes one.
+  forced by repeating vertices: only the angle or the smoothing groups make one.
 - Positions are the same only if they're exactly equal, with 0 equal to -0.
 - The caller gives the crease angle, and faces that meet at exactly that angle are smooth. An edge
   stays smooth up to 0.01 degrees past it, so that rounding doesn't make only some of a regular
   shape's edges sharp.
+- The caller may give a smoothing group value for each triangle. An edge is then smooth only if the
+  angle allows it and its faces share a group: numbers that are equal and not 0, or masks with a bit in
+  common. Faces that share none still share a normal at a point if smooth edges join them around it.
+- A value of 0 means flat. Two faces that both have it are judged as at a crease angle of 0, with its
+  0.01 degrees to spare. If just one has it, their edge is sharp.
+- A list without exactly one value for each triangle is refused, even if it's empty. Every other reason
+  comes before that one, apart from lack of room, which comes last.
 - If more than two faces share an edge, each pair is judged by itself, so both sides of a two-sided
   sheet stay smooth.
 - Faces aren't joined if they only touch at a point, or if they're wound against each other.
@@ -42,15 +54,22 @@ None.
   copies for seams, each in the order of the indices. Vertices are never merged or removed.
 - A vertex that no triangle uses is left alone, and may hold anything.
 - A triangle with no area joins nothing, and keeps its indices. A vertex that only such triangles use
-  gets the normal (0, 0, 1).
+  gets the normal (0, 0, 1). Their smoothing groups change nothing.
 - A triangle with no area in the texture joins no tangents, and needs no copy for one. A vertex that
   only such triangles use gets some tangent at right angles to its normal, with a w of 1.
 - A needle is a real face, in space or in the texture, however long it is and whichever corner is first.
 - A position or texture coordinate that's infinite or NaN is refused, if a triangle uses it.
 - A layout is refused if a field sticks out of the vertex, or the normal or tangent overlaps a field.
-- Shading a mesh again at the same angle changes nothing.
+- Shading a mesh again with the same angle and smoothing groups changes nothing.
 - The viewer gives the same picture, words and exit code if a file begins with a UTF-8 byte order mark.
 - If a face's entry, up to its first slash, isn't a whole number or is too large to read, the viewer
   says `viewer: bad face: ` and the line. If a vertex's coordinate or the crease angle isn't wholly a
   number that it can read, it says `viewer: bad vertex: ` and the line, or `viewer: bad crease angle: `
   and what it was given. Each goes to standard error, exits with 1, and writes no picture.
+- The viewer ignores `s` lines unless its fourth argument is `--groups`. Any other fourth argument gets
+  the usage line and exit code 2. With the option, the right-hand view uses them as numbers, and the
+  left-hand one stays melted.
+- An `s` line's value goes to every triangle of the faces after it, until the next one. It's `off` for
+  0, `on` for 1, or digits alone, up to 4294967295. Faces before the first `s` line share a group that
+  no `s` line can name. An `s` line without exactly one such value, apart from a comment, gives
+  `viewer: bad smoothing group: ` and the line, in the same way as a bad face.

@@ -12,12 +12,14 @@ import ./src/results {
   averages_are_shared, has_averages, has_own_handedness, read_frames, shares_frames,
 }
 import ./src/rules { is_fewest, is_unseen, keeps_apart, leaves_unseen }
+import ./src/smoothing_groups
 import ./src/surface { CreaseAngle, Surface }
 import ./src/writing { append_copies, frame_in, has_same_data, store_frames }
 
 pub type Layout = layouts.Layout
 pub type TextureLayout = layouts.TextureLayout
 pub type Problem = problems.Problem
+pub type SmoothingGroups = smoothing_groups.SmoothingGroups
 
 // Writes a normal and a tangent to each vertex that a triangle uses, and returns the new count of
 // vertices.
@@ -31,6 +33,22 @@ export fn shade(
   layout: Layout,
   edit indices: [u32],
   crease_degrees: F32,
+) -> Size fails Problem {
+  claim never panics except [normal_is_broken]
+  claim terminates
+
+  shade_with_groups(edit vertices, vertex_count, layout, edit indices, crease_degrees, :no_list)
+}
+
+// Does the same as `shade`, but an edge is also sharp if its faces share no smoothing group. Two
+// faces that both have the value 0 are judged as at a crease angle of 0.
+export fn shade_with_groups(
+  edit vertices: [u8],
+  vertex_count: Int,
+  layout: Layout,
+  edit indices: [u32],
+  crease_degrees: F32,
+  groups: SmoothingGroups,
 ) -> Size fails Problem {
   spec stride = Int(layout.stride)
 
@@ -73,7 +91,7 @@ export fn shade(
   }
 
   // Triangles with no area keep their indices, and corners only share a vertex if they're joined.
-  spec given = surface_of(old vertices, vertex_count, layout, old indices, crease_degrees)
+  spec given = surface_of(old vertices, vertex_count, layout, old indices, crease_degrees, groups)
   claim if succeeds { leaves_unseen(given, indices) }
   claim if succeeds { keeps_apart(given, :any_edges, indices, result) }
 
@@ -113,8 +131,9 @@ export fn shade(
   // A sound mesh is shaded if its copies fit, and otherwise the caller is told how many it needs.
   claim if CreaseAngle.of(crease_degrees) is some(angle)
       and used_part(old vertices, vertex_count, layout) returns used
-      and Mesh.read(used, layout, old indices) returns mesh {
-    needed = Plan.of(Surface.of(mesh, angle)).split.vertex_count()
+      and Mesh.read(used, layout, old indices) returns mesh
+      and groups.fits(indices.size / 3) {
+    needed = Plan.of(Surface.of(mesh, angle, groups)).split.vertex_count()
     if needed * stride <= vertices.size {
       succeeds and result == needed
     } else {
@@ -124,7 +143,7 @@ export fn shade(
     fails and not fails :needs_capacity(_)
   }
 
-  surface = surface_of(vertices, vertex_count, layout, indices, crease_degrees)
+  surface = surface_of(vertices, vertex_count, layout, indices, crease_degrees, groups)
   plan = Plan.of(surface)
   needed = plan.split.vertex_count()
   if needed > layout.capacity(vertices) { fail :needs_capacity(needed) }
@@ -152,18 +171,22 @@ fn surface_of(
   layout: Layout,
   indices: [u32],
   crease_degrees: F32,
+  groups: SmoothingGroups,
 ) -> Surface fails Problem {
-  from indices
+  from indices, groups
 
   // The claims above are about this surface, so it has to be the caller's.
   claim if succeeds {
     result.mesh.indices == indices
       and result.mesh.is_unpacked_from(vertices[..vertex_count * layout.stride], layout)
       and identical(some(result.angle), CreaseAngle.of(crease_degrees))
+      and identical(result.groups, groups)
   }
 
   angle = CreaseAngle.of(crease_degrees) else fail :bad_crease_angle
-  Surface.of(Mesh.read(used_part(vertices, vertex_count, layout), layout, indices), angle)
+  mesh = Mesh.read(used_part(vertices, vertex_count, layout), layout, indices)
+  if not groups.fits(mesh.triangle_count()) { fail :bad_group_count }
+  Surface.of(mesh, angle, groups)
 }
 
 // Says what went wrong, in a line for a log.

@@ -82,6 +82,7 @@ test describe {
   :too_large          => "the mesh is too large for 32-bit indices"
   :bad_index(7)       => "the index at 7 isn't one of the vertices"
   :not_finite(3)      => "vertex 3 has a number that isn't finite"
+  :bad_group_count    => "there isn't one smoothing group for each triangle"
 }
 
 test "a tangent points the way that u grows, however the texture is turned or stretched" {

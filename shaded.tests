@@ -1,7 +1,7 @@
 // Shades a sample model, and reads the result as a viewer would.
 
 import vectors { Vec3 }
-import ./creases { Layout, TextureLayout, shade }
+import ./creases { Layout, SmoothingGroups, TextureLayout, shade, shade_with_groups }
 import ./src/layout as layouts { load_float, load_vec3 }
 import ./src/samples { Model, textured }
 
@@ -12,6 +12,25 @@ pub fn shaded(model: Model, degrees: F32, layout: Layout = textured) -> Shaded {
   var bytes = model.bytes(model.indices.size, layout), indices = copy model.indices
   vertex_count = shade(edit bytes, model.vertices.size, layout, edit indices, degrees)
   Shaded { bytes, vertex_count, indices, layout }
+}
+
+pub fn shaded_with(
+  model: Model,
+  degrees: F32,
+  groups: SmoothingGroups,
+  layout: Layout = textured,
+) -> Shaded {
+  var bytes = model.bytes(model.indices.size, layout), indices = copy model.indices
+  vertex_count =
+    shade_with_groups(edit bytes, model.vertices.size, layout, edit indices, degrees, groups)
+  Shaded { bytes, vertex_count, indices, layout }
+}
+
+pub fn Shaded.again(self, degrees: F32, groups: SmoothingGroups) -> Shaded {
+  var bytes = copy @bytes, indices = copy @indices
+  vertex_count =
+    shade_with_groups(edit bytes, @vertex_count, @layout, edit indices, degrees, groups)
+  Shaded { bytes, vertex_count, indices, layout: @layout }
 }
 
 pub fn Shaded.vertex_at(self, corner: Size) -> [u8] {

@@ -4,9 +4,10 @@ import ./faces { Mapping }
 import ./groups { Joins }
 import ./mesh { Mesh }
 import ./paths { seamless_is_smooth }
-import ./rules { Link, following, is_linked, leave_by_one_edge, position, uv }
+import ./rules { Link, following, is_linked, leave_by_one_edge, may_be_smooth, position, uv }
 import ./side { Side, point_of }
-import ./surface { Surface, exact_key }
+import ./smoothing_groups { flat_family, membership }
+import ./surface { Surface, exact_key, flat_angle }
 
 pub spec fn are_on_one_edge(a: Side, b: Side, surface: Surface) -> Bool {
   a.is_on(surface) and b.is_on(surface) and a.is_beside(b)
@@ -26,9 +27,19 @@ pub fn is_smooth(a: Side, b: Side, surface: Surface) -> Bool {
 
   proof judges_smoothness(a, b, surface)
   proof judges_smoothness(b, a, surface)
-  a.is_rising() != b.is_rising()
-    and surface.faces[a.triangle()].normal.dot(surface.faces[b.triangle()].normal)
-      >= surface.angle.min_cosine
+  a.is_rising() != b.is_rising() and meet_smoothly(a.triangle(), b.triangle(), surface)
+}
+
+inline fn meet_smoothly(a: u32, b: u32, surface: Surface) -> Bool {
+  proved require a < surface.faces.size and b < surface.faces.size
+
+  claim result == may_be_smooth(surface, a, b) and result == may_be_smooth(surface, b, a)
+
+  (one, other) = (membership(surface.groups, a), membership(surface.groups, b))
+  angle = if one.family == flat_family { flat_angle } else { surface.angle }
+  one.family == other.family
+    and (one.bits & other.bits) != 0
+    and surface.faces[a].normal.dot(surface.faces[b].normal) >= angle.min_cosine
 }
 
 // How a face's texture meets an edge. Where two sides agree, the texture carries on across the
@@ -123,9 +134,7 @@ proof fn judges_smoothness(a: Side, b: Side, surface: Surface) {
   require are_on_one_edge(a, b, surface)
 
   claim links(a, b, surface, :smooth)
-    == (a.is_rising() != b.is_rising()
-      and surface.faces[a.triangle()].normal.dot(surface.faces[b.triangle()].normal)
-        >= surface.angle.min_cosine)
+    == (a.is_rising() != b.is_rising() and may_be_smooth(surface, a.triangle(), b.triangle()))
 
   ends_of(a, surface)
   ends_of(b, surface)

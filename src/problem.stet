@@ -17,6 +17,8 @@ pub type Problem =
   | bad_index(Size)
   // A triangle uses this vertex, whose position or texture coordinates are infinite or NaN.
   | not_finite(Size)
+  // The list of smoothing groups has more or fewer values than there are triangles.
+  | bad_group_count
 
 Problem is Shown {
   fn text(self) -> Text {
@@ -29,6 +31,7 @@ Problem is Shown {
       :too_large => "the mesh is too large for 32-bit indices"
       :bad_index(at) => "the index at {at} isn't one of the vertices"
       :not_finite(vertex) => "vertex {vertex} has a number that isn't finite"
+      :bad_group_count => "there isn't one smoothing group for each triangle"
     }
   }
 }

@@ -2,7 +2,7 @@
 // code to these definitions, so they mustn't use the code that finds edges and groups.
 
 import vectors { Vec2, Vec3 }
-import ./surface { Surface }
+import ./surface { Surface, flat_angle }
 
 // Faces share a normal across a smooth edge, and a tangent too if it's seamless.
 pub type Link = smooth | seamless
@@ -39,6 +39,22 @@ pub spec fn can_link(surface: Surface, link: Link, corner: Int) -> Bool {
     and (link == :smooth or surface.faces[corner / 3].mapping != :unmapped)
 }
 
+// Whether the crease angle and the smoothing groups both let an edge between these two triangles be
+// smooth.
+pub spec fn may_be_smooth(surface: Surface, a: Int, b: Int) -> Bool {
+  opaque
+
+  require 0 <= a < surface.faces.size, 0 <= b < surface.faces.size
+
+  cosine = surface.faces[a].normal.dot(surface.faces[b].normal)
+  is_gentle = cosine >= surface.angle.min_cosine
+  match surface.groups {
+    :no_list => is_gentle
+    :numbers(values) if values[a] == 0 and values[b] == 0 => cosine >= flat_angle.min_cosine
+    :numbers(values) => is_gentle and values[a] == values[b]
+  }
+}
+
 // Whether two corners are at one point, and a's triangle leaves it by a smooth or seamless edge
 // that b's arrives by.
 pub spec fn is_linked(surface: Surface, link: Link, a: Int, b: Int) -> Bool {
@@ -50,7 +66,7 @@ pub spec fn is_linked(surface: Surface, link: Link, a: Int, b: Int) -> Bool {
   position(surface, a) == position(surface, b)
     and position(surface, following(a)) == position(surface, preceding(b))
     and position(surface, following(a)) != position(surface, a)
-    and face_a.normal.dot(face_b.normal) >= surface.angle.min_cosine
+    and may_be_smooth(surface, a / 3, b / 3)
     and (link == :smooth
       or (face_a.mapping == face_b.mapping
         and uv(surface, a) == uv(surface, b)

@@ -64,7 +64,7 @@ pub fn Model.bytes(self, spare: Size = 0, layout: Layout = textured) -> List<u8>
 pub fn Model.mesh(self, layout: Layout = textured) -> Mesh { Mesh.read(@bytes(), layout, @indices) }
 
 pub fn Model.surface(self, degrees: F32) -> Surface {
-  Surface.of(@mesh(), CreaseAngle.of(degrees) else panic("the angle is valid"))
+  Surface.of(@mesh(), CreaseAngle.of(degrees) else panic("the angle is valid"), :no_list)
 }
 
 // A unit square that faces +z, whose texture coordinates are its x and y.

@@ -6,6 +6,7 @@ import ./pairs { Texturing, are_on_one_edge, is_smooth, join_sides, judges_seams
 import ./progress { finishes_all, finishes_edge, has_pair, has_steps_from }
 import ./rules { Link }
 import ./side { Side }
+import ./smoothing_groups { membership }
 import ./surface { Surface }
 
 pub data Smoothing {
@@ -102,6 +103,42 @@ fn join_crowd(edit fans: Joins, edit patches: Joins, sides: [Side], surface: Sur
   claim fans.includes(old fans) and patches.includes(old patches)
 
   ring = sorted_around_edge(sides, surface)
+  family = family_of(ring[0], surface)
+  if ring.all(side => family_of(side, surface) == family) {
+    join_family(edit fans, edit patches, ring, surface)
+    return
+  }
+
+  // Each family gets a ring of its own, so that no other's faces come between a smooth pair.
+  for _, members in by_family(ring, surface) {
+    join_family(edit fans, edit patches, members, surface)
+  }
+}
+
+fn family_of(side: Side, surface: Surface) -> u32 {
+  membership(surface.groups, side.triangle()).family
+}
+
+fn by_family(ring: [Side], surface: Surface) -> Map<u32, List<Side>> {
+  proved require ring.size < 1 << 32 and every side in ring { side.is_on(surface) }
+
+  claim never panics
+  claim every _, members in result {
+    0 < members.size <= ring.size and every side in members { ring.has(side) }
+  }
+
+  ring.group_by(side => family_of(side, surface))
+}
+
+fn join_family(edit fans: Joins, edit patches: Joins, ring: [Side], surface: Surface) {
+  proved require only_have_joined(fans, patches, surface) and 0 < ring.size < 1 << 32
+  proved require every side in ring { are_on_one_edge(side, ring[0], surface) }
+
+  claim never panics
+  claim terminates
+  claim only_have_joined(fans, patches, surface)
+  claim fans.includes(old fans) and patches.includes(old patches)
+
   join_ring(edit fans, ring, surface, :smooth)
   for texturing, alike in by_texturing(ring, surface) {
     if texturing is not none { join_ring(edit patches, alike, surface, :seamless) }

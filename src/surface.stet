@@ -4,6 +4,7 @@
 import vectors { Vec3 }
 import ./faces { Face, faces_of }
 import ./mesh { Mesh }
+import ./smoothing_groups { SmoothingGroups }
 
 // Positions are rounded, so the faces of a hexagonal column meet at a little over or under 60
 // degrees. Without some slack, a crease angle of 60 would make only some of its edges sharp.
@@ -21,15 +22,20 @@ pub fn CreaseAngle.of(degrees: F32) -> CreaseAngle? {
   CreaseAngle { min_cosine: if limit < 180 { limit.to_radians().cos() } else { -F64.infinity() } }
 }
 
+// What two flat faces are judged by, whatever the caller's angle is.
+pub const flat_angle: CreaseAngle = CreaseAngle.of(0) else panic("0 is a crease angle")
+
 pub type Surface {
   pub readonly mesh: Mesh,
   pub readonly angle: CreaseAngle,
+  pub readonly groups: SmoothingGroups,
   // Each triangle's face.
   pub readonly faces: List<Face>,
   // Each vertex's point.
   pub readonly points: List<u32>,
 }
   claim 3 * @faces.size == @mesh.indices.size and @points.size == @mesh.positions.size
+  claim @groups.fits(@faces.size)
   claim every point in @points { point < @points.size }
   claim every face in @faces {
     face.mapping == :unmapped or (face.has_area and @mesh.has_texture())
@@ -41,14 +47,17 @@ pub type Surface {
     }
   }
 
-pub fn Surface.of(take mesh: Mesh, angle: CreaseAngle) -> Surface {
-  from mesh
+pub fn Surface.of(take mesh: Mesh, angle: CreaseAngle, groups: SmoothingGroups) -> Surface {
+  from mesh, groups
+  proved require groups.fits(mesh.triangle_count())
+
   claim never panics
   claim identical(result.mesh, mesh) and identical(result.angle, angle)
+  claim identical(result.groups, groups)
 
   faces = faces_of(mesh)
   points = number_points(mesh.positions)
-  Surface { mesh, angle, faces, points }
+  Surface { mesh, angle, groups, faces, points }
 }
 
 pub fn Surface.corner_count(self) -> Size { @mesh.indices.size }

@@ -1,0 +1,151 @@
+// Small models with smoothing groups, whose answers were worked out by hand.
+
+import vectors { Vec3, vec3 }
+import ./creases { Layout, SmoothingGroups, shade_with_groups }
+import ./shaded { is_close, shaded_with }
+import ./src/samples { Model, untextured }
+
+// Two faces whose normals differ by 16.26 degrees. The texture is mirrored at their ridge.
+fn roof() -> Model {
+  Model {
+    vertices: [[0, 0, 0, 0, 0], [1, 0, 0, 1, 0], [0, 1, 0, 0, 1], [0, -0.96, -0.28, 0, 1]],
+    indices: [0, 1, 2, 1, 0, 3],
+  }
+}
+
+const roof_normals: List<Vec3<F64>> = [vec3(0, 0, 1), vec3(0, -0.28, 0.96)]
+const ridge_normal: Vec3<F64> = vec3(0, -0.141421, 0.989949)
+
+fn expect_joined(degrees: F32, groups: SmoothingGroups) {
+  actual = shaded_with(roof(), degrees, groups, untextured)
+  expect actual.vertex_count == 4 and actual.indices == roof().indices
+  for corner in 0..2 { expect is_close(actual.normal(corner), ridge_normal) }
+}
+
+fn expect_split(degrees: F32, groups: SmoothingGroups) {
+  actual = shaded_with(roof(), degrees, groups, untextured)
+  expect actual.vertex_count == 6 and actual.indices == [0, 1, 2, 4, 5, 3]
+  for corner in 0..6 {
+    expect is_close(actual.normal(corner), roof_normals[corner / 3])
+  }
+}
+
+test "an edge is smooth only if its faces have the same number and the angle allows it" {
+  expect_joined(30, :numbers([5, 5]))
+  expect_split(10, :numbers([5, 5]))
+  expect_split(each(F32(30), 180), :numbers([1, 3]))
+}
+
+test "flat faces that aren't in one plane are split at any angle" {
+  expect_split(each(F32(30), 180), :numbers([0, 0]))
+}
+
+test "faces in one plane are joined if both are flat, and not if just one is" {
+  var model = roof()
+  model.vertices[3] = [0, -1, 0, 0, 1]
+  values: [u32; 2] = each([0, 0], [0, 1], [1, 0], [1, 2])
+  actual = shaded_with(model, 30, :numbers(values), untextured)
+  if values == [0, 0] {
+    expect actual.vertex_count == 4 and actual.indices == model.indices
+  } else {
+    expect actual.vertex_count == 6 and actual.indices == [0, 1, 2, 4, 5, 3]
+  }
+
+  for corner in 0..6 { expect actual.normal(corner) == vec3(0, 0, 1) }
+}
+
+test "flat faces stay joined up to 0.01 degrees" {
+  (degrees, count) = each((0.0099, 4), (0.0101, 6))
+  var model = roof()
+  model.vertices[3] = [0, -1, F32(degrees.to_radians().tan()), 0, 1]
+  expect shaded_with(model, 30, :numbers([0, 0]), untextured).vertex_count == count
+}
+
+// Three faces around the origin, at right angles to each other.
+fn cube_corner() -> Model {
+  Model {
+    vertices: [[0, 0, 0, 0, 0], [1, 0, 0, 0, 0], [0, 1, 0, 0, 0], [0, 0, 1, 0, 0]],
+    indices: [0, 2, 1, 0, 1, 3, 0, 3, 2],
+  }
+}
+
+test "faces with different numbers are apart all around a point" {
+  actual = shaded_with(cube_corner(), 180, :numbers([1, 3, 2]), untextured)
+  expect actual.vertex_count == 9 and actual.indices == [0, 2, 1, 4, 5, 3, 6, 7, 8]
+}
+
+test "a mirrored seam shares its normal only within a group" {
+  second = each(u32(5), 6)
+  actual = shaded_with(roof(), 30, :numbers([5, second]))
+  expect actual.vertex_count == 6 and actual.indices == [0, 1, 2, 4, 5, 3]
+  for corner in 0..6 {
+    is_shared = second == 5 and corner % 3 < 2
+    normal = if is_shared { ridge_normal } else { roof_normals[corner / 3] }
+    expect is_close(actual.normal(corner), normal)
+    expect is_close(actual.tangent(corner), vec3(1, 0, 0))
+    expect actual.handedness(corner) == if corner < 3 { 1 } else { -1 }
+  }
+}
+
+test "each pair of four faces on an edge is judged by itself" {
+  var model = roof()
+  model.vertices.extend([[0, -1, 0, 0, 0], [0, 0.96, 0.28, 0, 0]])
+  model.indices.extend([1, 0, 4, 0, 1, 5])
+  groups: SmoothingGroups = :numbers([1, 1, 2, 2])
+  actual = shaded_with(model, 30, groups, untextured)
+  expect actual.vertex_count == 8 and actual.indices == [0, 1, 2, 1, 0, 3, 6, 7, 4, 7, 6, 5]
+  for corner in [0, 1, 6, 7] { expect is_close(actual.normal(corner), ridge_normal) }
+  expect actual.again(30, groups) == actual
+}
+
+test "the copies that groups call for count toward the capacity" {
+  var bytes = roof().bytes(spare: 1), indices = roof().indices
+  groups: SmoothingGroups = :numbers([1, 2])
+  expect shade_with_groups(
+    edit bytes,
+    4,
+    untextured,
+    edit indices,
+    30,
+    groups,
+  ) fails :needs_capacity(6)
+  expect bytes == roof().bytes(spare: 1) and indices == roof().indices
+}
+
+test "a list of the wrong length is refused whatever the room, unless the angle is bad too" {
+  before = roof().bytes(spare: each(0, 1, 6))
+  values: [u32; 3] = [1, 2, 3]
+  groups: SmoothingGroups = :numbers(values[..each(0, 1, 3)])
+  var bytes = copy before, indices = roof().indices
+  expect shade_with_groups(
+    edit bytes,
+    4,
+    untextured,
+    edit indices,
+    30,
+    groups,
+  ) fails :bad_group_count
+  expect shade_with_groups(
+    edit bytes,
+    4,
+    untextured,
+    edit indices,
+    181,
+    groups,
+  ) fails :bad_crease_angle
+  expect bytes == before and indices == roof().indices
+}
+
+test "a broken model's own reason comes before its list's" {
+  groups: SmoothingGroups = :numbers([])
+  var model = roof()
+  model.vertices[3][0] = F32.nan()
+  expect shaded_with(model, 30, groups) fails :not_finite(3)
+  expect shaded_with(Model { ..roof(), indices: [0, 1, 4] }, 30, groups) fails :bad_index(2)
+  expect shaded_with(Model { ..roof(), indices: [0, 1, 2, 3] }, 30, groups) fails :partial_triangle
+  expect shaded_with(roof(), 30, groups, Layout { ..untextured, normal: 0 }) fails :bad_layout
+}
+
+test "an empty list suits a mesh with no triangles" {
+  expect shaded_with(Model { ..roof(), indices: [] }, 30, :numbers([])).vertex_count == 4
+}

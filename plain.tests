@@ -5,22 +5,29 @@ import big { Integer }
 import math { tau }
 import random
 import vectors { Vec2, Vec3, vec2, vec3 }
-import ./creases { Layout, TextureLayout, shade }
-import ./shaded { Shaded, is_close, shaded }
+import ./creases { Layout, SmoothingGroups, TextureLayout, shade }
+import ./shaded { Shaded, is_close, shaded, shaded_with }
 import ./src/samples { Model, any_layout, textured }
 
 // A triangle as seen from one of its corners, which is first in each array. Its handedness is 0 if
 // it has no area in the texture.
-data Corner { points: [Vec3<F64>; 3], uvs: [Vec2<F64>; 3], handedness: F64 }
+data Corner { points: [Vec3<F64>; 3], uvs: [Vec2<F64>; 3], handedness: F64, group: Group }
 
-fn corners_of(model: Model) -> List<Corner> {
+type Group = ungrouped | number(u32)
+
+fn corners_of(model: Model, groups: SmoothingGroups = :no_list) -> List<Corner> {
   List.filled_by(model.indices.size, corner => {
     first = corner - corner % 3
     [a, b, c] = [0, 1, 2].map(k => model.vertices[model.indices[first + (corner + k) % 3]])
       else panic("a triangle has three corners")
     uvs = [uv(a), uv(b), uv(c)]
     handedness = if is_in_line(uvs.map(at => Vec3.of(at, 0))) { 0.0 } else { sign_of_area(uvs) }
-    Corner { points: [point(a), point(b), point(c)], uvs, handedness }
+    group: Group = match groups {
+      :no_list => :ungrouped
+      :numbers(values) => :number(values[corner / 3])
+    }
+
+    Corner { points: [point(a), point(b), point(c)], uvs, handedness, group }
   })
 }
 
@@ -77,13 +84,25 @@ fn angle_between(a: Vec3<F64>, b: Vec3<F64>) -> F64 {
   2 * (from - to).length().atan2((from + to).length())
 }
 
+fn share_group(a: Group, b: Group) -> Bool {
+  match a {
+    :ungrouped => true
+    :number(number) => number != 0 and a == b
+  }
+}
+
+fn Corner.is_flat(self) -> Bool { @group is :number(0) }
+
 // Whether a's triangle leaves their point by a smooth edge that b's arrives by.
 fn is_smooth(a: Corner, b: Corner, degrees: F64) -> Bool {
+  are_flat = a.is_flat() and b.is_flat()
+  limit = if are_flat { 0.0 } else { degrees }
   a.points[0] == b.points[0]
     and a.points[1] == b.points[2]
     and a.has_area()
     and b.has_area()
-    and angle_between(a.normal(), b.normal()).to_degrees() <= degrees + 0.01
+    and angle_between(a.normal(), b.normal()).to_degrees() <= limit + 0.01
+    and (are_flat or share_group(a.group, b.group))
 }
 
 fn is_seamless(a: Corner, b: Corner, degrees: F64) -> Bool {
@@ -234,12 +253,41 @@ fn sheaf(seed: u64, digits: Int) -> Model {
   model.turned(seed)
 }
 
+// A value for each triangle. They're drawn from a few, so that neighbors often have the same.
+fn any_values(model: Model, seed: u64) -> List<u32> {
+  var rng = random.new(seed +% 1)
+  choices = List.filled_by(1 + rng.below(6), _ => any_value(edit rng))
+  List.filled_by(model.indices.size / 3, _ => choices[rng.below(choices.size)])
+}
+
+fn any_value(edit rng: random.Rng) -> u32 {
+  (one, other) = (u32(1) << rng.below(32), u32(1) << rng.below(32))
+  few = u32(rng.below(16))
+  [0, few, few.rotate_right(2), one, one | other, ~one, u32(rng.below(1 << 32))][rng.below(7)]
+}
+
+fn each_kind(values: [u32]) -> SmoothingGroups { :numbers(values) }
+
 type Degrees = u8 where it <= 180
+type Nonzero = u32 where it > 0
 
 test "normals, tangents and copies agree with the plain version" (seed: u64, degrees: Degrees) {
   // The splinters fall on both sides of the limit for a triangle in a line.
   model = each(tangle(seed), book(seed), splintered(seed, miss: 0.0002))
   expect_agreement(model, degrees, each(textured, any_layout(~seed)))
+}
+
+test "they agree with smoothing groups" (seed: u64, degrees: Degrees) {
+  model =
+    each(tangle(seed), book(seed), splintered(seed, miss: 0.0002), streaked(seed), squeezed(seed))
+  values = any_values(model, seed)
+  expect_agreement(model, degrees, each(textured, any_layout(~seed)), each_kind(values))
+}
+
+test "they agree where the two sides of a sheet share a group, and cancel out" (seed: u64) {
+  model = book(seed).two_sided()
+  values = any_values(model, seed)
+  expect_agreement(model, 180, textured, each_kind(values))
 }
 
 test "they agree if the texture coordinates are the position's own x and y" (
@@ -271,9 +319,14 @@ test "they agree where a thin corner decides between two faces that nearly cance
   expect_agreement(splintered(each(u64(3), 12297), miss: 0.0002), 132, textured)
 }
 
-fn expect_agreement(model: Model, degrees: Degrees, layout: Layout) {
-  corners = corners_of(model)
-  actual = shaded(model, F32(degrees), layout)
+fn expect_agreement(
+  model: Model,
+  degrees: Degrees,
+  layout: Layout,
+  groups: SmoothingGroups = :no_list,
+) {
+  corners = corners_of(model, groups)
+  actual = shaded_with(model, F32(degrees), groups, layout)
 
   // Each corner's fan and patch, by the first corner in it.
   var fan_of = List<Int?>.filled(corners.size, none), patch_of = copy fan_of
@@ -338,9 +391,15 @@ test "needles on an edge don't come between two ordinary faces" {
   expect_sharing(sheaf(3124810675052419552, digits: 18), 43)
 }
 
-fn expect_sharing(model: Model, degrees: Degrees) {
-  corners = corners_of(model)
-  actual = shaded(model, F32(degrees))
+test "faces in other groups don't come between a smooth pair" (seed: u64, degrees: Degrees) {
+  model = each(sheaf(seed, digits: 0), sheaf(seed, digits: 18), sheaf(seed, digits: 37), book(seed))
+  values = any_values(model, seed)
+  expect_sharing(model, degrees, each_kind(values))
+}
+
+fn expect_sharing(model: Model, degrees: Degrees, groups: SmoothingGroups = :no_list) {
+  corners = corners_of(model, groups)
+  actual = shaded_with(model, F32(degrees), groups)
   for i, a in corners {
     for j, b in corners {
       if is_smooth(a, b, F64(degrees)) { expect actual.normal(i) == actual.normal(j) }
@@ -478,6 +537,38 @@ test "shading a second time changes nothing" (seed: u64, degrees: Degrees) {
   expect twice == once
 }
 
+test "nor does shading a second time with the same groups" (seed: u64, degrees: Degrees) {
+  model = each(tangle(seed), book(seed))
+  values = any_values(model, seed)
+  groups = each_kind(values)
+  once = shaded_with(model, F32(degrees), groups)
+  expect once.again(F32(degrees), groups) == once
+}
+
+test "one value for every triangle is exactly like no list, unless it's 0" (
+  seed: u64,
+  degrees: Degrees,
+  value: Nonzero,
+) {
+  model = each(tangle(seed), book(seed), splintered(seed, miss: 0.0002), sheaf(seed, digits: 37))
+  values = List.filled(model.indices.size / 3, u32(value))
+  layout = any_layout(~seed)
+  expect shaded_with(model, F32(degrees), each_kind(values), layout)
+    == shaded(model, F32(degrees), layout)
+}
+
+test "the value of a triangle with no area changes nothing" (seed: u64, degrees: Degrees) {
+  model = splintered(seed, miss: 0.0002)
+  values = any_values(model, seed)
+  var others = any_values(model, ~seed)
+  for number, corner in corners_of(model) {
+    if corner.has_area() { others[number / 3] = values[number / 3] }
+  }
+
+  expect shaded_with(model, F32(degrees), :numbers(others))
+    == shaded_with(model, F32(degrees), :numbers(values))
+}
+
 const extremes: List<F32> = [0, -0.0, 1, 1.0000001, -1, 1e-45, -1e-30, 1e-7, 1e20, 3.4e38, -3.4e38]
 
 test "every corner gets a usable frame, whatever the numbers" (seed: u64, degrees: Degrees) {
@@ -488,7 +579,7 @@ test "every corner gets a usable frame, whatever the numbers" (seed: u64, degree
     }
   }
 
-  expect_usable_frames(model, degrees)
+  expect_usable_frames(model, degrees, seed)
 }
 
 // A normal that came out as zero or NaN would be the one panic that the proofs allow.
@@ -507,13 +598,18 @@ test "every corner gets a usable frame, when tiny and huge numbers are mixed" (
   }
 
   // At 180 degrees, the two sides of a sheet cancel out.
-  expect_usable_frames(model, degrees)
-  expect_usable_frames(model.two_sided(), 180)
+  expect_usable_frames(model, degrees, seed)
+  expect_usable_frames(model.two_sided(), 180, seed)
 }
 
-fn expect_usable_frames(model: Model, degrees: Degrees) {
-  actual = shaded(model, F32(degrees))
-  for corner in 0..model.indices.size {
+fn expect_usable_frames(model: Model, degrees: Degrees, seed: u64) {
+  values = any_values(model, seed)
+  expect_usable(shaded(model, F32(degrees)))
+  expect_usable(shaded_with(model, F32(degrees), :numbers(values)))
+}
+
+fn expect_usable(actual: Shaded) {
+  for corner in 0..actual.indices.size {
     expect actual.normal(corner).length().is_near(1, 1e-6)
     expect actual.tangent(corner).length().is_near(1, 1e-6)
     expect actual.normal(corner).dot(actual.tangent(corner)).abs() < 1e-6

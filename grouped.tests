@@ -2,7 +2,7 @@
 
 import vectors { Vec3, vec3 }
 import ./creases { Layout, SmoothingGroups, shade_with_groups }
-import ./shaded { is_close, shaded_with }
+import ./shaded { each_kind, is_close, shaded_with }
 import ./src/samples { Model, untextured }
 
 // Two faces whose normals differ by 16.26 degrees. The texture is mirrored at their ridge.
@@ -36,15 +36,22 @@ test "an edge is smooth only if its faces have the same number and the angle all
   expect_split(each(F32(30), 180), :numbers([1, 3]))
 }
 
+test "masks share a group if any bit is set in both" {
+  expect_joined(30, :masks([1, 3]))
+  expect_split(10, :masks([1, 3]))
+  expect_split(each(F32(30), 180), :masks([1, 2]))
+  expect_joined(30, :masks([2147483648, 4294967295]))
+}
+
 test "flat faces that aren't in one plane are split at any angle" {
-  expect_split(each(F32(30), 180), :numbers([0, 0]))
+  expect_split(each(F32(30), 180), each_kind([0, 0]))
 }
 
 test "faces in one plane are joined if both are flat, and not if just one is" {
   var model = roof()
   model.vertices[3] = [0, -1, 0, 0, 1]
   values: [u32; 2] = each([0, 0], [0, 1], [1, 0], [1, 2])
-  actual = shaded_with(model, 30, :numbers(values), untextured)
+  actual = shaded_with(model, 30, each_kind(values), untextured)
   if values == [0, 0] {
     expect actual.vertex_count == 4 and actual.indices == model.indices
   } else {
@@ -58,7 +65,7 @@ test "flat faces stay joined up to 0.01 degrees" {
   (degrees, count) = each((0.0099, 4), (0.0101, 6))
   var model = roof()
   model.vertices[3] = [0, -1, F32(degrees.to_radians().tan()), 0, 1]
-  expect shaded_with(model, 30, :numbers([0, 0]), untextured).vertex_count == count
+  expect shaded_with(model, 30, each_kind([0, 0]), untextured).vertex_count == count
 }
 
 // Three faces around the origin, at right angles to each other.
@@ -72,6 +79,19 @@ fn cube_corner() -> Model {
 test "faces with different numbers are apart all around a point" {
   actual = shaded_with(cube_corner(), 180, :numbers([1, 3, 2]), untextured)
   expect actual.vertex_count == 9 and actual.indices == [0, 2, 1, 4, 5, 3, 6, 7, 8]
+}
+
+test "faces that share no group are still joined at a point by way of another" {
+  actual = shaded_with(cube_corner(), 180, :masks([1, 3, 2]), untextured)
+  expect actual.vertex_count == 5 and actual.indices == [0, 2, 1, 0, 1, 3, 0, 3, 4]
+  normals: List<Vec3<F64>> = [
+    vec3(-0.57735, -0.57735, -0.57735),
+    vec3(0, -0.707107, -0.707107),
+    vec3(0, 0, -1),
+    vec3(-0.707107, -0.707107, 0),
+    vec3(-1, 0, 0),
+  ]
+  for corner, vertex in actual.indices { expect is_close(actual.normal(corner), normals[vertex]) }
 }
 
 test "a mirrored seam shares its normal only within a group" {
@@ -91,7 +111,7 @@ test "each pair of four faces on an edge is judged by itself" {
   var model = roof()
   model.vertices.extend([[0, -1, 0, 0, 0], [0, 0.96, 0.28, 0, 0]])
   model.indices.extend([1, 0, 4, 0, 1, 5])
-  groups: SmoothingGroups = :numbers([1, 1, 2, 2])
+  groups: SmoothingGroups = each(:numbers([1, 1, 2, 2]), :masks([1, 5, 2, 2]))
   actual = shaded_with(model, 30, groups, untextured)
   expect actual.vertex_count == 8 and actual.indices == [0, 1, 2, 1, 0, 3, 6, 7, 4, 7, 6, 5]
   for corner in [0, 1, 6, 7] { expect is_close(actual.normal(corner), ridge_normal) }
@@ -115,7 +135,7 @@ test "the copies that groups call for count toward the capacity" {
 test "a list of the wrong length is refused whatever the room, unless the angle is bad too" {
   before = roof().bytes(spare: each(0, 1, 6))
   values: [u32; 3] = [1, 2, 3]
-  groups: SmoothingGroups = :numbers(values[..each(0, 1, 3)])
+  groups: SmoothingGroups = each_kind(values[..each(0, 1, 3)])
   var bytes = copy before, indices = roof().indices
   expect shade_with_groups(
     edit bytes,
@@ -137,7 +157,7 @@ test "a list of the wrong length is refused whatever the room, unless the angle 
 }
 
 test "a broken model's own reason comes before its list's" {
-  groups: SmoothingGroups = :numbers([])
+  groups: SmoothingGroups = each_kind([])
   var model = roof()
   model.vertices[3][0] = F32.nan()
   expect shaded_with(model, 30, groups) fails :not_finite(3)
@@ -147,5 +167,5 @@ test "a broken model's own reason comes before its list's" {
 }
 
 test "an empty list suits a mesh with no triangles" {
-  expect shaded_with(Model { ..roof(), indices: [] }, 30, :numbers([])).vertex_count == 4
+  expect shaded_with(Model { ..roof(), indices: [] }, 30, each_kind([])).vertex_count == 4
 }

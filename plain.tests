@@ -6,14 +6,14 @@ import math { tau }
 import random
 import vectors { Vec2, Vec3, vec2, vec3 }
 import ./creases { Layout, SmoothingGroups, TextureLayout, shade }
-import ./shaded { Shaded, is_close, shaded, shaded_with }
+import ./shaded { Shaded, each_kind, is_close, shaded, shaded_with }
 import ./src/samples { Model, any_layout, textured }
 
 // A triangle as seen from one of its corners, which is first in each array. Its handedness is 0 if
 // it has no area in the texture.
 data Corner { points: [Vec3<F64>; 3], uvs: [Vec2<F64>; 3], handedness: F64, group: Group }
 
-type Group = ungrouped | number(u32)
+type Group = ungrouped | number(u32) | mask(u32)
 
 fn corners_of(model: Model, groups: SmoothingGroups = :no_list) -> List<Corner> {
   List.filled_by(model.indices.size, corner => {
@@ -25,6 +25,7 @@ fn corners_of(model: Model, groups: SmoothingGroups = :no_list) -> List<Corner> 
     group: Group = match groups {
       :no_list => :ungrouped
       :numbers(values) => :number(values[corner / 3])
+      :masks(values) => :mask(values[corner / 3])
     }
 
     Corner { points: [point(a), point(b), point(c)], uvs, handedness, group }
@@ -88,10 +89,11 @@ fn share_group(a: Group, b: Group) -> Bool {
   match a {
     :ungrouped => true
     :number(number) => number != 0 and a == b
+    :mask(mask) => b is :mask(other) and (mask & other) != 0
   }
 }
 
-fn Corner.is_flat(self) -> Bool { @group is :number(0) }
+fn Corner.is_flat(self) -> Bool { @group is :number(0) | :mask(0) }
 
 // Whether a's triangle leaves their point by a smooth edge that b's arrives by.
 fn is_smooth(a: Corner, b: Corner, degrees: F64) -> Bool {
@@ -265,8 +267,6 @@ fn any_value(edit rng: random.Rng) -> u32 {
   few = u32(rng.below(16))
   [0, few, few.rotate_right(2), one, one | other, ~one, u32(rng.below(1 << 32))][rng.below(7)]
 }
-
-fn each_kind(values: [u32]) -> SmoothingGroups { :numbers(values) }
 
 type Degrees = u8 where it <= 180
 type Nonzero = u32 where it > 0
@@ -567,6 +567,8 @@ test "the value of a triangle with no area changes nothing" (seed: u64, degrees:
 
   expect shaded_with(model, F32(degrees), :numbers(others))
     == shaded_with(model, F32(degrees), :numbers(values))
+  expect shaded_with(model, F32(degrees), :masks(others))
+    == shaded_with(model, F32(degrees), :masks(values))
 }
 
 const extremes: List<F32> = [0, -0.0, 1, 1.0000001, -1, 1e-45, -1e-30, 1e-7, 1e20, 3.4e38, -3.4e38]
@@ -606,6 +608,7 @@ fn expect_usable_frames(model: Model, degrees: Degrees, seed: u64) {
   values = any_values(model, seed)
   expect_usable(shaded(model, F32(degrees)))
   expect_usable(shaded_with(model, F32(degrees), :numbers(values)))
+  expect_usable(shaded_with(model, F32(degrees), :masks(values)))
 }
 
 fn expect_usable(actual: Shaded) {

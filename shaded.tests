@@ -26,6 +26,11 @@ pub fn shaded_with(
   Shaded { bytes, vertex_count, indices, layout }
 }
 
+// Runs the rest of the test with the values as numbers, and again with them as masks.
+pub fn each_kind(values: [u32]) -> SmoothingGroups {
+  if each(true, false) { :numbers(values) } else { :masks(values) }
+}
+
 pub fn Shaded.again(self, degrees: F32, groups: SmoothingGroups) -> Shaded {
   var bytes = copy @bytes, indices = copy @indices
   vertex_count =

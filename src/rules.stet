@@ -50,8 +50,10 @@ pub spec fn may_be_smooth(surface: Surface, a: Int, b: Int) -> Bool {
   is_gentle = cosine >= surface.angle.min_cosine
   match surface.groups {
     :no_list => is_gentle
-    :numbers(values) if values[a] == 0 and values[b] == 0 => cosine >= flat_angle.min_cosine
+    :numbers(values) | :masks(values) if values[a] == 0 and values[b] == 0 =>
+      cosine >= flat_angle.min_cosine
     :numbers(values) => is_gentle and values[a] == values[b]
+    :masks(values) => is_gentle and (values[a] & values[b]) != 0
   }
 }
 

@@ -174,9 +174,10 @@ fn sorted_around_edge(sides: [Side], surface: Surface) -> List<Side> {
   })
 }
 
-// Gives the same groups as joining every smooth pair would, in linear time. Each side is tried only
-// with the nearest one in each direction that runs the opposite way. That's enough, because the
-// sides between a smooth pair are all closer together than that pair, and so form a chain.
+// Gives the same groups as joining every smooth pair would, in linear time. The sides are of one
+// family. For each of its bits, a side is tried only with the nearest one in each direction that
+// has that bit and runs the opposite way. That's enough, because the sides with that bit between a
+// smooth pair are all closer together than that pair, and so form a chain.
 fn join_ring(edit joins: Joins, ring: [Side], surface: Surface, link: Link) {
   proved require joins.only_has_joined(surface, link)
   proved require every a in ring {
@@ -190,23 +191,32 @@ fn join_ring(edit joins: Joins, ring: [Side], surface: Surface, link: Link) {
   claim joins.only_has_joined(surface, link) and joins.includes(old joins)
 
   for is_backward in [false, true] {
-    var nearest: [Side?; 2] = [none, none]
+    // For each winding and each bit, where the latest side that has them is in the ring.
+    var nearest: [[u32?; 32]; 2] = [[none; 32]; 2]
 
-    // The second lap is for pairs that span the ring's ends.
+    // The first lap only takes notes, so that the second sees the pairs that span the ring's ends.
     for step in 0..2 * ring.size {
       invariant joins.only_has_joined(surface, link) and joins.includes(old joins)
-      invariant every maybe in nearest {
-        if maybe is some(side) { ring.has(side) }
-      }
 
-      at = step % ring.size
-      side = ring[if is_backward { ring.size - 1 - at } else { at }]
-      if nearest[Int(not side.is_rising())] is some(other) and is_smooth(side, other, surface) {
-        proof judges_seams(side, other, surface)
-        join_sides(edit joins, side, other, surface, link)
-      }
+      at = u32(if is_backward { ring.size - 1 - step % ring.size } else { step % ring.size })
+      side = ring[at]
+      winding = Int(side.is_rising())
+      var bits = membership(surface.groups, side.triangle()).bits, tried = at
+      while bits != 0 {
+        invariant joins.only_has_joined(surface, link) and joins.includes(old joins)
+        decreases bits
 
-      nearest[Int(side.is_rising())] = side
+        bit = bits.trailing_zeros()
+        bits &= bits - 1
+        nearest[winding][bit] = at
+        if step >= ring.size and nearest[1 - winding][bit] is some(other) and other != tried {
+          tried = other
+          if is_smooth(side, ring[other], surface) {
+            proof judges_seams(side, ring[other], surface)
+            join_sides(edit joins, side, ring[other], surface, link)
+          }
+        }
+      }
     }
   }
 }

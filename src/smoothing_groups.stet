@@ -6,11 +6,13 @@ pub type SmoothingGroups =
   | no_list
   // As in OBJ files, two faces share a group if their values are equal and not 0.
   | numbers([u32])
+  // As in 3DS and FBX files, each bit is a group, and two faces share one if it's set in both.
+  | masks([u32])
 
 pub fn SmoothingGroups.fits(self, triangle_count: Size) -> Bool {
   match self {
     :no_list => true
-    :numbers(values) => values.size == triangle_count
+    :numbers(values) | :masks(values) => values.size == triangle_count
   }
 }
 
@@ -24,5 +26,7 @@ pub inline fn membership(groups: SmoothingGroups, triangle: Size) -> Membership 
   match groups {
     :no_list => Membership { family: 1, bits: 1 }
     :numbers(values) => Membership { family: values[triangle], bits: 1 }
+    :masks(values) if values[triangle] == 0 => Membership { family: flat_family, bits: 1 }
+    :masks(values) => Membership { family: 1, bits: values[triangle] }
   }
 }

@@ -7,7 +7,7 @@ import random
 import vectors { Vec2, Vec3, vec2, vec3 }
 import ./creases { Layout, SmoothingGroups, TextureLayout, shade }
 import ./shaded { Shaded, each_kind, is_close, shaded, shaded_with }
-import ./src/samples { Model, any_layout, textured }
+import ./src/samples { Model, any_layout, square, textured, untextured }
 
 // A triangle as seen from one of its corners, which is first in each array. Its handedness is 0 if
 // it has no area in the texture.
@@ -288,6 +288,16 @@ test "they agree where the two sides of a sheet share a group, and cancel out" (
   model = book(seed).two_sided()
   values = any_values(model, seed)
   expect_agreement(model, 180, textured, each_kind(values))
+}
+
+test "they agree on a pile of one triangle's fronts and backs" (seed: u64) {
+  model = Model { ..square(), indices: square().indices[..3].repeat(6) }.two_sided()
+  values = any_values(model, seed)
+  groups = each_kind(values)
+  expect_agreement(model, 180, each(textured, untextured), groups)
+
+  // Every smooth edge is a mirrored seam, so no two triangles share a vertex.
+  expect shaded_with(model, 180, groups).vertex_count == 4 + 3 * 11
 }
 
 test "they agree if the texture coordinates are the position's own x and y" (

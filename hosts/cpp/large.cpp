@@ -1,6 +1,7 @@
 // Times large models of several shapes, and checks what comes back.
 // Usage: large [TRIANGLES]
 #include <algorithm>
+#include <bit>
 #include <chrono>
 #include <cmath>
 #include <cstdio>
@@ -79,14 +80,51 @@ Model disc(uint32_t slices) {
   return model;
 }
 
+// Winds every second triangle the other way, so that those on one edge can be joined.
+Model alternating(Model model) {
+  for (size_t first = 3; first < model.indices.size(); first += 6) std::swap(model.indices[first], model.indices[first + 1]);
+  return model;
+}
+
+// A book whose pages face both ways, with no seam between them.
+Model two_way_book(uint32_t pages) {
+  Model model = alternating(book(pages, false));
+  for (uint32_t page = 1; page < pages; page += 2) model.vertices[page + 2].uv[0] = -1;
+  return model;
+}
+
+// One triangle over and over, so that all of them are on each of its three edges.
+Model pile(uint32_t triangles) {
+  Model model = {{vertex_at(0, 0, 0, 0, 0), vertex_at(1, 0, 0, 1, 0), vertex_at(0, 1, 0, 0, 1)}, {}};
+  for (uint32_t triangle = 0; triangle < triangles; triangle++) model.indices.insert(model.indices.end(), {0, 1, 2});
+  return model;
+}
+
+// A smoothing group for each triangle.
+std::vector<uint32_t> values(uint32_t triangles, uint32_t value_of(uint32_t triangle)) {
+  std::vector<uint32_t> list;
+  for (uint32_t triangle = 0; triangle < triangles; triangle++) list.push_back(value_of(triangle));
+  return list;
+}
+
+uint32_t all_different(uint32_t triangle) { return std::rotl(triangle, 12); }
+
+uint32_t three_groups(uint32_t triangle) { return 1u << triangle % 3; }
+
+uint32_t every_bit(uint32_t) { return UINT32_MAX; }
+
+// A face that's wound one way has a different nearest neighbor for each of its 32 bits.
+uint32_t one_or_every_bit(uint32_t triangle) { return triangle % 2 ? UINT32_MAX : 1u << triangle / 2 % 32; }
+
 bool is_unit(const float *v) { return std::fabs(std::hypot(v[0], v[1], v[2]) - 1) < 1e-6; }
 
 // Shades the model in a buffer with room for just the copies that it should need.
-bool run(const char *name, const Model &before, size_t copies) {
+bool run(const char *name, const Model &before, size_t copies, std::optional<creases_SmoothingGroups> groups = {},
+         float crease_degrees = 30) {
   Model model = before;
   model.vertices.resize(before.vertices.size() + copies);
   auto start = std::chrono::steady_clock::now();
-  creases_IntOrProblem result = try_shade(model, before.vertices.size(), 30);
+  creases_IntOrProblem result = try_shade(model, before.vertices.size(), crease_degrees, groups);
   std::chrono::duration<double, std::milli> time = std::chrono::steady_clock::now() - start;
 
   bool is_right = result.kind == creases_IntOrProblem_ok && size_t(result.ok) == model.vertices.size();
@@ -113,5 +151,18 @@ int main(int argc, char **argv) {
   is_right &= run("book", book(triangles, false), 2 * size_t(triangles - 1));
   is_right &= run("leaning", book(triangles, true), 2 * size_t(std::min(triangles, seen_leaning_pages) - 1));
   is_right &= run("disc", disc(triangles), 0);
+
+  // These have smoothing groups. It takes a few hundred pages for each group to be joined all around.
+  uint32_t pages = std::max(triangles, 1000u);
+  Model two_way = two_way_book(pages);
+  is_right &= run("apart", two_way, 2 * size_t(pages - 1), as_numbers(values(pages, all_different)));
+  is_right &= run("numbers", two_way, 4, as_numbers(values(pages, three_groups)));
+  is_right &= run("masks", two_way, 4, as_masks(values(pages, three_groups)));
+  is_right &= run("all bits", two_way, 0, as_masks(values(pages, every_bit)));
+  is_right &= run("mixed", two_way, 0, as_masks(values(pages, one_or_every_bit)));
+
+  // At 180 degrees, the pile's backs are joined to its fronts. But they're mirrored, so no two share a tangent.
+  is_right &= run("pile", alternating(pile(pages)), 3 * size_t(pages - 1),
+                  as_masks(values(pages, one_or_every_bit)), 180);
   return is_right ? 0 : 1;
 }

@@ -3,6 +3,7 @@
 
 #include <cstddef>
 #include <cstdint>
+#include <optional>
 #include <stdexcept>
 #include <string>
 #include <vector>
@@ -29,12 +30,23 @@ struct Model {
   std::vector<uint32_t> indices;
 };
 
+// These borrow a list that has a value for each triangle.
+inline creases_SmoothingGroups as_numbers(const std::vector<uint32_t> &values) {
+  return {.kind = creases_SmoothingGroups_numbers, .numbers = {values.data(), values.size()}};
+}
+
+inline creases_SmoothingGroups as_masks(const std::vector<uint32_t> &values) {
+  return {.kind = creases_SmoothingGroups_masks, .masks = {values.data(), values.size()}};
+}
+
 // Makes one call. The vertices after the first `count` are the spare capacity.
-inline creases_IntOrProblem try_shade(Model &model, size_t count, float crease_degrees) {
+inline creases_IntOrProblem try_shade(Model &model, size_t count, float crease_degrees,
+                                      std::optional<creases_SmoothingGroups> groups = {}) {
   creases_MutableBytes bytes = {reinterpret_cast<uint8_t *>(model.vertices.data()),
                                 model.vertices.size() * sizeof(Vertex)};
-  return creases_shade(bytes, int64_t(count), &vertex_layout, {model.indices.data(), model.indices.size()},
-                       crease_degrees);
+  creases_MutableU32Slice indices = {model.indices.data(), model.indices.size()};
+  if (!groups) return creases_shade(bytes, int64_t(count), &vertex_layout, indices, crease_degrees);
+  return creases_shade_with_groups(bytes, int64_t(count), &vertex_layout, indices, crease_degrees, &*groups);
 }
 
 inline std::string describe(const creases_Problem &problem) {
@@ -45,12 +57,12 @@ inline std::string describe(const creases_Problem &problem) {
 }
 
 // Shades the model, and grows it by just what its copies need. Throws if the model is broken.
-inline void shade(Model &model, float crease_degrees) {
+inline void shade(Model &model, float crease_degrees, std::optional<creases_SmoothingGroups> groups = {}) {
   size_t count = model.vertices.size();
-  creases_IntOrProblem result = try_shade(model, count, crease_degrees);
+  creases_IntOrProblem result = try_shade(model, count, crease_degrees, groups);
   if (result.kind == creases_IntOrProblem_failed && result.failed.kind == creases_Problem_needs_capacity) {
     model.vertices.resize(size_t(result.failed.needs_capacity));
-    result = try_shade(model, count, crease_degrees);
+    result = try_shade(model, count, crease_degrees, groups);
   }
 
   if (result.kind == creases_IntOrProblem_failed) throw std::runtime_error(describe(result.failed));

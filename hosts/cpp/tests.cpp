@@ -72,6 +72,26 @@ void a_mirrored_seam_splits_tangents_and_not_normals() {
   }
 }
 
+// As masks, these join the cube's first four sides in a band. As numbers, they join none.
+const std::vector<uint32_t> band = {1, 1, 2, 2, 3, 3, 3, 3, 0, 0, 0, 0};
+
+void smoothing_groups_say_where_the_creases_are() {
+  Model numbered = cube(), masked = cube();
+  shade(numbered, 180, as_numbers(band));
+  shade(masked, 180, as_masks(band));
+  CHECK(numbered.vertices.size() == 24 && masked.vertices.size() == 16);
+}
+
+void a_null_list_is_still_a_list() {
+  const std::vector<uint32_t> empty;
+  Model model = cube(), nothing;
+  creases_IntOrProblem result = try_shade(model, 8, 30, as_numbers(empty));
+  CHECK(result.kind == creases_IntOrProblem_failed && result.failed.kind == creases_Problem_bad_group_count);
+  CHECK(describe(result.failed) == "there isn't one smoothing group for each triangle");
+  CHECK(has_same_bytes(model, cube()));
+  CHECK(try_shade(nothing, 0, 30, as_masks(empty)).kind == creases_IntOrProblem_ok);
+}
+
 void one_vertex_too_few_changes_nothing() {
   Model model = cube();
   model.vertices.resize(23);
@@ -131,19 +151,19 @@ void packed_vertices_need_no_alignment() {
   }
 }
 
-bool shades_within(size_t memory_limit, Model &model) {
+bool shades_within(size_t memory_limit, Model &model, std::optional<creases_SmoothingGroups> groups) {
   creases_Heap heap{};
   heap.limit = memory_limit;
-  return creases_TRY(&heap, try_shade(model, 8, 30)) == creases_RETURNED;
+  return creases_TRY(&heap, try_shade(model, 8, 30, groups)) == creases_RETURNED;
 }
 
 // Raises the limit until the call has enough, so that it runs out at one allocation after another.
-void running_out_of_memory_changes_nothing() {
+void running_out_of_memory_changes_nothing(std::optional<creases_SmoothingGroups> groups = {}) {
   Model before = cube();
   before.vertices.resize(24);
   Model model = before;
   size_t limit = 1;
-  for (; !shades_within(limit, model); limit += 16) {
+  for (; !shades_within(limit, model, groups); limit += 16) {
     CHECK(has_same_bytes(model, before));
     CHECK(limit < 1 << 20);
   }
@@ -151,15 +171,15 @@ void running_out_of_memory_changes_nothing() {
   CHECK(limit > 1);
 }
 
-void threads_can_shade_their_own_models_at_once() {
+void threads_can_shade_their_own_models_at_once(std::optional<creases_SmoothingGroups> groups = {}) {
   Model expected = cube();
-  shade(expected, 30);
+  shade(expected, 30, groups);
   std::vector<std::jthread> threads;
   for (int i = 0; i < 4; i++) {
     threads.emplace_back([&] {
       for (int round = 0; round < 500; round++) {
         Model model = cube();
-        shade(model, 30);
+        shade(model, 30, groups);
         CHECK(has_same_bytes(model, expected));
       }
     });
@@ -171,12 +191,16 @@ void threads_can_shade_their_own_models_at_once() {
 int main() {
   a_cube_gets_flat_faces();
   a_mirrored_seam_splits_tangents_and_not_normals();
+  smoothing_groups_say_where_the_creases_are();
+  a_null_list_is_still_a_list();
   one_vertex_too_few_changes_nothing();
   a_broken_model_is_refused_with_a_reason();
   a_model_that_32_bits_might_not_number_is_refused();
   empty_buffers_may_be_null();
   packed_vertices_need_no_alignment();
   running_out_of_memory_changes_nothing();
+  running_out_of_memory_changes_nothing(as_numbers(band));
   threads_can_shade_their_own_models_at_once();
+  threads_can_shade_their_own_models_at_once(as_masks(band));
   std::puts("The C++ tests passed.");
 }

@@ -190,6 +190,10 @@ fn join_ring(edit joins: Joins, ring: [Side], surface: Surface, link: Link) {
   claim terminates
   claim joins.only_has_joined(surface, link) and joins.includes(old joins)
 
+  // A two-sided sheet has many rings this short, which aren't worth setting up a sweep for.
+  if ring.size == 2 { join_if_smooth(edit joins, ring[0], ring[1], surface, link) }
+  if ring.size <= 2 { return }
+
   for is_backward in [false, true] {
     // For each winding and each bit, where the latest side that has them is in the ring.
     var nearest: [[u32?; 32]; 2] = [[none; 32]; 2]
@@ -211,12 +215,22 @@ fn join_ring(edit joins: Joins, ring: [Side], surface: Surface, link: Link) {
         nearest[winding][bit] = at
         if step >= ring.size and nearest[1 - winding][bit] is some(other) and other != tried {
           tried = other
-          if is_smooth(side, ring[other], surface) {
-            proof judges_seams(side, ring[other], surface)
-            join_sides(edit joins, side, ring[other], surface, link)
-          }
+          join_if_smooth(edit joins, side, ring[other], surface, link)
         }
       }
     }
   }
+}
+
+inline fn join_if_smooth(edit joins: Joins, a: Side, b: Side, surface: Surface, link: Link) {
+  proved require joins.only_has_joined(surface, link)
+  proved require are_on_one_edge(a, b, surface)
+    and (link == :smooth or share_texture(a, b, surface))
+
+  claim never panics
+  claim terminates
+  claim joins.only_has_joined(surface, link) and joins.includes(old joins)
+
+  proof judges_seams(a, b, surface)
+  if is_smooth(a, b, surface) { join_sides(edit joins, a, b, surface, link) }
 }

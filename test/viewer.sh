@@ -57,10 +57,13 @@ square() {
   printf '%s\n' "$1"
 }
 
-# Prints all that the viewer does with the model on standard input, at a crease angle of $1.
+# Prints all that the viewer does with the model on standard input, at a crease angle of $1 and with
+# any options that follow.
 outcome() {
+  degrees=$1
+  shift
   rm -f actual.pgm
-  ./viewer /dev/stdin "$1" actual.pgm 2>errors && echo "exit 0" || echo "exit $?"
+  ./viewer /dev/stdin "$degrees" actual.pgm "$@" 2>errors && echo "exit 0" || echo "exit $?"
   sed 's/^/error: /' errors
   if test -e actual.pgm; then cksum <actual.pgm; fi
 }
@@ -121,5 +124,49 @@ expect_refusal "f 1 2 3" 181 "the crease angle isn't from 0 to 180 degrees"
 for number in 0 5 -5 2147483647 -2147483648; do
   expect_refusal "f 1 2 $number" 30 "the index at 2 isn't one of the vertices"
 done
+
+# Prints a cube, with the lines $1, $2 and $3 before its first, third and last faces.
+cube() {
+  printf 'v %s\n' "0 0 0" "1 0 0" "1 1 0" "0 1 0" "0 0 1" "1 0 1" "1 1 1" "0 1 1"
+  printf '%s\n' "$1" "f 1 4 3 2" "f 5 6 7 8" "$2" "f 1 2 6 5" "f 2 3 7 6" "f 3 4 8 7" "$3" "f 4 1 5 8"
+}
+
+melted=$(cube "" "" "" | outcome 180)
+test "$melted" = "$(printf '8 vertices became 8\nexit 0\n' && cksum <actual.pgm)" || fail "a cube is drawn"
+test "$(cube "" "" "" | outcome 180 --groups)" = "$melted" || fail "a cube with no s lines"
+faceted=$(cube "" "" "" | outcome 30)
+test "$(cube "s off" "" "" | outcome 180 --groups)" = "$faceted" || fail "only the right-hand view has groups"
+test "$(cube "s 1" "" "" | outcome 30 --groups)" = "$faceted" || fail "the angle still counts with groups"
+test "$({ echo "${mark}s off" && cube "" "" ""; } | outcome 180 --groups)" = "$faceted" || fail "a mark before s"
+
+# Expects the cube with the lines $2, $3 and $4 to get $1 vertices, but only if it's given the option.
+expect_vertices() {
+  cube "$2" "$3" "$4" | outcome 180 --groups | grep -x "8 vertices became $1" >/dev/null || fail "$*"
+  test "$(cube "$2" "$3" "$4" | outcome 180)" = "$melted" || fail "$* without --groups"
+}
+
+for line in "s off" "s 0" "s 000"; do expect_vertices 24 "$line" "" ""; done
+expect_vertices 16 "s off" "s 1 # sides" ""
+for line in "s 1" "s on" "s 0" "s 2" "s 4294967295"; do expect_vertices 12 "" "" "$line"; done
+for line in "s 1" "s 000000000001" " s 1#x" "$(printf 's\t1\r')"; do expect_vertices 8 "s on" "" "$line"; done
+
+# The values are numbers and not masks, and a group can be taken up again.
+expect_vertices 12 "s 1" "" "s 3"
+expect_vertices 16 "s 7" "s 8" "s 7"
+expect_vertices 20 "s 7" "s 8" "s 9"
+
+for line in "s x" "s" "s -1" "s 2x" "s 1 2" "s 4294967296" "s +1" "s -0" "s 1.0" "s 0x1" "s OFF" "s on off" \
+  "s # 1" "s 18446744073709551617"; do
+  test "$(cube "" "$line" "" | outcome 180 --groups)" = "$(printf 'exit 1\nerror: viewer: bad smoothing group: %s' "$line")" ||
+    fail "'$line' is refused"
+  test "$(cube "" "$line" "" | outcome 180)" = "$melted" || fail "'$line' is ignored without --groups"
+done
+
+usage=$(printf 'exit 2\nerror: usage: viewer MODEL.obj CREASE_DEGREES PICTURE.pgm [--groups]')
+for option in --group --groupss ""; do
+  test "$(outcome 180 "$option" </dev/null)" = "$usage" || fail "the option '$option'"
+done
+
+test "$(outcome 180 --groups --groups </dev/null)" = "$usage" || fail "a fifth argument"
 
 exit $status

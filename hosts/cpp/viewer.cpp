@@ -1,11 +1,14 @@
 // A small viewer. It loads an OBJ file, and draws it twice into a PGM picture: on the left with
-// every edge smooth, and on the right with its creases.
+// every edge smooth, and on the right with its creases. With --groups, those follow the file's
+// smoothing groups too.
 #include <algorithm>
 #include <array>
 #include <cctype>
+#include <charconv>
 #include <cmath>
 #include <fstream>
 #include <iostream>
+#include <map>
 #include <optional>
 #include <sstream>
 #include <string_view>
@@ -43,12 +46,34 @@ bool read_coordinate(std::istream &words, float &number) {
   return words >> number && (words.eof() || std::isspace(words.peek()));
 }
 
-// Reads only positions and convex faces.
-Model load_obj(const char *path) {
+// Returns nothing unless the rest of an s line is exactly one value.
+std::optional<uint32_t> read_smoothing_group(std::istream &words) {
+  std::string word, extra;
+  if (!(words >> word) || words >> extra) return std::nullopt;
+  if (word == "off") return 0;
+  if (word == "on") return 1;
+
+  uint32_t value;
+  auto [end, error] = std::from_chars(word.data(), word.data() + word.size(), value);
+  return error == std::errc() && end == word.data() + word.size() ? std::optional(value) : std::nullopt;
+}
+
+struct Obj {
+  Model model;
+  std::vector<uint32_t> groups;  // A number for each triangle.
+};
+
+// Reads only positions and convex faces, and their smoothing groups if it's asked to.
+Obj load_obj(const char *path, bool uses_groups) {
   std::ifstream file(path);
   if (!file) throw std::runtime_error(std::string("can't open ") + path);
 
-  Model model;
+  // A file can name every value, so its groups are renumbered to leave 1 for the faces before any s line.
+  std::map<uint32_t, uint32_t> numbers = {{0, 0}};
+  uint32_t group = 1;
+
+  Obj obj;
+  Model &model = obj.model;
   bool is_first = true;
   for (std::string line, word; std::getline(file, line); is_first = false) {
     if (is_first) line = without_byte_order_mark(line);
@@ -68,12 +93,19 @@ Model load_obj(const char *path) {
         face.push_back(uint32_t(*number < 0 ? int(model.vertices.size()) + *number : *number - 1));
       }
 
-      for (size_t k = 2; k < face.size(); k++) model.indices.insert(model.indices.end(), {face[0], face[k - 1], face[k]});
+      for (size_t k = 2; k < face.size(); k++) {
+        model.indices.insert(model.indices.end(), {face[0], face[k - 1], face[k]});
+        obj.groups.push_back(group);
+      }
+    } else if (word == "s" && uses_groups) {
+      std::optional<uint32_t> value = read_smoothing_group(words);
+      if (!value) throw std::runtime_error("bad smoothing group: " + line);
+      group = numbers.try_emplace(*value, uint32_t(numbers.size() + 1)).first->second;
     }
   }
 
   if (file.bad()) throw std::runtime_error(std::string("can't read ") + path);
-  return model;
+  return obj;
 }
 
 // Turns a vector so that the model is seen from above and to one side.
@@ -153,17 +185,19 @@ void save_side_by_side(const char *path, const std::vector<uint8_t> &left, const
 }  // namespace
 
 int main(int argc, char **argv) try {
-  if (argc != 4) {
-    std::cerr << "usage: viewer MODEL.obj CREASE_DEGREES PICTURE.pgm\n";
+  bool uses_groups = argc == 5 && std::string_view(argv[4]) == "--groups";
+  if (argc != 4 && !uses_groups) {
+    std::cerr << "usage: viewer MODEL.obj CREASE_DEGREES PICTURE.pgm [--groups]\n";
     return 2;
   }
 
-  Model creased = load_obj(argv[1]), melted = creased;
+  auto [creased, groups] = load_obj(argv[1], uses_groups);
+  Model melted = creased;
   size_t loaded = creased.vertices.size();
   shade(melted, 180);
   std::optional<float> degrees = parse<float>(argv[2]);
   if (!degrees) throw std::runtime_error(std::string("bad crease angle: ") + argv[2]);
-  shade(creased, *degrees);
+  shade(creased, *degrees, uses_groups ? std::optional(as_numbers(groups)) : std::nullopt);
   save_side_by_side(argv[3], draw(melted), draw(creased));
   std::cout << loaded << " vertices became " << creased.vertices.size() << "\n";
 } catch (const std::exception &error) {

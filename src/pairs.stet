@@ -33,6 +33,7 @@ pub fn is_smooth(a: Side, b: Side, surface: Surface) -> Bool {
 inline fn meet_smoothly(a: u32, b: u32, surface: Surface) -> Bool {
   proved require a < surface.faces.size and b < surface.faces.size
 
+  claim never panics
   claim result == may_be_smooth(surface, a, b) and result == may_be_smooth(surface, b, a)
 
   (one, other) = (membership(surface.groups, a), membership(surface.groups, b))

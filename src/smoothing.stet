@@ -116,6 +116,10 @@ fn join_crowd(edit fans: Joins, edit patches: Joins, sides: [Side], surface: Sur
 }
 
 fn family_of(side: Side, surface: Surface) -> u32 {
+  proved require side.is_on(surface)
+
+  claim never panics
+
   membership(surface.groups, side.triangle()).family
 }
 
@@ -127,7 +131,16 @@ fn by_family(ring: [Side], surface: Surface) -> Map<u32, List<Side>> {
     0 < members.size <= ring.size and every side in members { ring.has(side) }
   }
 
-  ring.group_by(side => family_of(side, surface))
+  var families = Map<u32, List<Side>>()
+  for done, side in ring {
+    invariant every _, members in families {
+      0 < members.size <= done and every member in members { ring.has(member) }
+    }
+
+    families.get_or_insert(family_of(side, surface), []).push(side)
+  }
+
+  families
 }
 
 fn join_family(edit fans: Joins, edit patches: Joins, ring: [Side], surface: Surface) {
@@ -195,14 +208,15 @@ fn join_ring(edit joins: Joins, ring: [Side], surface: Surface, link: Link) {
   if ring.size <= 2 { return }
 
   for is_backward in [false, true] {
-    // For each winding and each bit, where the latest side that has them is in the ring.
-    var nearest: [[u32?; 32]; 2] = [[none; 32]; 2]
+    // For each winding and each bit, where the latest side that has them is in the ring. If no side
+    // has, that's past the end.
+    var nearest: [[Size; 32]; 2] = [[ring.size; 32]; 2]
 
     // The first lap only takes notes, so that the second sees the pairs that span the ring's ends.
     for step in 0..2 * ring.size {
       invariant joins.only_has_joined(surface, link) and joins.includes(old joins)
 
-      at = u32(if is_backward { ring.size - 1 - step % ring.size } else { step % ring.size })
+      at = if is_backward { ring.size - 1 - step % ring.size } else { step % ring.size }
       side = ring[at]
       winding = Int(side.is_rising())
       var bits = membership(surface.groups, side.triangle()).bits, tried = at
@@ -213,7 +227,8 @@ fn join_ring(edit joins: Joins, ring: [Side], surface: Surface, link: Link) {
         bit = bits.trailing_zeros()
         bits &= bits - 1
         nearest[winding][bit] = at
-        if step >= ring.size and nearest[1 - winding][bit] is some(other) and other != tried {
+        other = nearest[1 - winding][bit]
+        if step >= ring.size and other < ring.size and other != tried {
           tried = other
           join_if_smooth(edit joins, side, ring[other], surface, link)
         }

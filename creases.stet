@@ -143,6 +143,15 @@ export fn shade_with_groups(
     fails and not fails :needs_capacity(_)
   }
 
+  // A list is only accepted if it has one value for each triangle, and only blamed if it hasn't.
+  spec is_wrong_length =
+    groups is :numbers(values) | :masks(values) and 3 * values.size != indices.size
+  claim if is_wrong_length {
+    fails and not fails :needs_capacity(_)
+  } else {
+    never fails :bad_group_count
+  }
+
   surface = surface_of(vertices, vertex_count, layout, indices, crease_degrees, groups)
   plan = Plan.of(surface)
   needed = plan.split.vertex_count()

@@ -26,7 +26,6 @@ pub fn is_smooth(a: Side, b: Side, surface: Surface) -> Bool {
   claim result == links(a, b, surface, :smooth) and result == links(b, a, surface, :smooth)
 
   proof judges_smoothness(a, b, surface)
-  proof judges_smoothness(b, a, surface)
   a.is_rising() != b.is_rising() and meet_smoothly(a.triangle(), b.triangle(), surface)
 }
 
@@ -137,12 +136,8 @@ proof fn judges_smoothness(a: Side, b: Side, surface: Surface) {
   claim links(a, b, surface, :smooth)
     == (a.is_rising() != b.is_rising() and may_be_smooth(surface, a.triangle(), b.triangle()))
 
-  ends_of(a, surface)
-  ends_of(b, surface)
   points_are_positions(surface, a.start(), following(b.start()))
   points_are_positions(surface, following(a.start()), b.start())
-  points_are_positions(surface, following(a.start()), a.start())
-  unfold is_linked(surface, :smooth, a.start(), following(b.start()))
 }
 
 pub proof fn judges_seams(a: Side, b: Side, surface: Surface) {

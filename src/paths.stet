@@ -96,8 +96,6 @@ pub proof fn seamless_path_is_smooth(surface: Surface, a: Int, b: Int) {
         is_step(surface, :smooth, :uncrowded_edges, from, to)
       }
     }
-  } by {
-    seamless_is_smooth(surface, :seamless, from, to)
   }
 }
 

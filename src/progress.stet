@@ -67,14 +67,6 @@ pub proof fn finishes_all(joins: Joins, sides: [Side], surface: Surface, link: L
   require are_all_sides(sides, surface), has_steps_from(joins, sides, sides.size, surface, link)
 
   claim joins.has_uncrowded_steps(surface, link)
-
-  prove every a in 0..surface.mesh.indices.size {
-    every b in 0..surface.mesh.indices.size {
-      if is_step(surface, link, :uncrowded_edges, a, b) { joins.root(a) == joins.root(b) }
-    }
-  } by {
-    step_is_on_one_edge(surface, link, a, b)
-  }
 }
 
 spec fn is_whole_edge(sides: [Side], start: Int, end: Int) -> Bool {

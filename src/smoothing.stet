@@ -214,14 +214,11 @@ fn join_ring(edit joins: Joins, ring: [Side], surface: Surface, link: Link) {
 
     // The first lap only takes notes, so that the second sees the pairs that span the ring's ends.
     for step in 0..2 * ring.size {
-      invariant joins.only_has_joined(surface, link) and joins.includes(old joins)
-
       at = if is_backward { ring.size - 1 - step % ring.size } else { step % ring.size }
       side = ring[at]
       winding = Int(side.is_rising())
       var bits = membership(surface.groups, side.triangle()).bits, tried = at
       while bits != 0 {
-        invariant joins.only_has_joined(surface, link) and joins.includes(old joins)
         decreases bits
 
         bit = bits.trailing_zeros()

@@ -118,6 +118,23 @@ test "each pair of four faces on an edge is judged by itself" {
   expect actual.again(30, groups) == actual
 }
 
+test "faces with one bit don't come between a pair with another, whichever bits they are" {
+  // The second pair's normals lie between the roof's own, and two upright faces lie between them
+  // the long way around.
+  var model = roof()
+  model.vertices.extend([[0, -1, -0.1, 0, 0], [0, 1, 0.2, 0, 0], [0, 0, 1, 0, 0]])
+  model.indices.extend([1, 0, 4, 0, 1, 5, 0, 1, 6, 1, 0, 6])
+  for bit in 0..32 {
+    outer = u32(1) << bit
+    for shift in 1..32 {
+      inner = outer.rotate_left(shift)
+      actual =
+        shaded_with(model, 30, :masks([outer, outer, inner, inner, inner, inner]), untextured)
+      expect actual.indices == [0, 1, 2, 1, 0, 3, 7, 8, 4, 8, 7, 5, 9, 10, 6, 11, 12, 13]
+    }
+  }
+}
+
 test "the copies that groups call for count toward the capacity" {
   var bytes = roof().bytes(spare: 1), indices = roof().indices
   groups: SmoothingGroups = :numbers([1, 2])

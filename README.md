@@ -13,6 +13,8 @@ dist/viewer hosts/cpp/bolt.obj 30 dist/bolt.pgm
 That draws a bolt twice: melted on the left, and with a crease angle of 30 degrees on the right. To
 build a library to ship, write `release` in place of `build`.
 
+Add `--groups` as the last argument, and the right-hand view follows the file's `s` lines too.
+
 ## Call it
 ```cpp
 #include <cstddef>
@@ -61,13 +63,34 @@ int main() {
   alone, write `.texture = {}`.
 - Threads may shade different buffers at once. The two buffers mustn't overlap, or the call aborts.
 
+### With smoothing groups
+To let a model's own groups say where its creases are, make this call in place of the one above.
+```cpp
+  uint32_t values[2] = {1, 2};  // One for each triangle, in order.
+  creases_SmoothingGroups groups = {.kind = creases_SmoothingGroups_numbers, .numbers = {values, 2}};
+  creases_IntOrProblem result = creases_shade_with_groups(
+      {reinterpret_cast<uint8_t *>(vertices), sizeof vertices}, 4, &layout, {indices, 6}, 180, &groups);
+```
+- An edge is smooth only if the crease angle allows it and its faces share a group. So at 180 degrees,
+  the groups alone decide.
+- With *numbers,* as in OBJ files, two faces share a group if their values are equal and not 0.
+- With *masks,* as in 3DS and FBX files, they share one if some bit is set in both. For those, write
+  `{.kind = creases_SmoothingGroups_masks, .masks = {values, 2}}`. Always set the kind, since leaving
+  it out means that there's no list.
+- 0 means flat. Two faces that both have it are judged as at a crease angle of 0, so a flat polygon
+  isn't split along its diagonals. If just one has it, their edge is sharp.
+- A list of the wrong length, even an empty one, is refused with `creases_Problem_bad_group_count`.
+- The list is only read, so threads may share it. It mustn't overlap either buffer.
+
+### Time and memory
 A million triangles in a smooth grid take about 0.3 seconds on one core, and 140 MB of scratch memory.
-Scattered at random over three million vertices, they take 3 seconds and 520 MB. Running out aborts
-the process, unless the call is inside `creases_TRY`, as [tests.cpp](hosts/cpp/tests.cpp) shows.
+Scattered at random over three million vertices, they take 3 seconds and 520 MB. All on one edge,
+with smoothing groups, they take 2 to 5 seconds. Running out of memory aborts the process,
+unless the call is inside `creases_TRY`, as [tests.cpp](hosts/cpp/tests.cpp) shows.
 [NOTES.md](NOTES.md) has the finer rules.
 
 ## What's proved
-These hold for every input and every layout, unless memory runs out.
+These hold for every input and every layout, with or without smoothing groups, unless memory runs out.
 
 **Your data**
 - Every triangle keeps its order and its exact corner positions. Each corner keeps every other byte
@@ -92,6 +115,14 @@ These hold for every input and every layout, unless memory runs out.
 - A triangle with no area in the texture joins no tangents, counts toward none, and needs no copy for
   one. Finding the triangles of either kind is only tested.
 
+**Smoothing groups**
+- A smooth edge, above, is one that both the groups and the angle allow. So a face only bends
+  another at a point if such edges join them there, even if the edges are crowded.
+- Faces with different numbers are never joined. Nor is one part of a model joined to the rest if
+  their masks have no bit in common, unless both have flat faces.
+- One value for every triangle, other than 0, makes the same edges smooth as no list does. That the
+  buffers then match byte for byte is only tested.
+
 **Capacity**
 - Every copy is needed: nothing can keep those faces apart with fewer, short of merging or reusing
   your vertices. Faces that aren't joined are kept apart even if their normals happen to agree. If
@@ -103,9 +134,11 @@ These hold for every input and every layout, unless memory runs out.
 - An angle is accepted just if it's from 0 to 180, and a layout just if its fields are inside the
   vertex and nothing overlaps the normal or the tangent. With those, and a vertex count that fits the
   buffer, a mesh with whole triangles, indices in range and finite numbers is refused only for lack of
-  room, or for having 2³² or more vertices and indices in all.
-- Every call ends, and no index, sum or conversion can go out of range. If the buffers don't overlap,
-  just one check is left that could abort, which is given below.
+  room, for having 2³² or more vertices and indices in all, or for the length of its list of groups.
+- A list without one value for each triangle is always refused, and never for lack of room. No other
+  list is refused for its length.
+- Every call ends, and no index, sum or conversion can go out of range. If nothing that you pass overlaps,
+  and the groups' kind is one of the header's, just one check is left that could abort, which is given below.
 
 [rules.stet](src/rules.stet) says what joined means, and [results.stet](src/results.stet) says what's
 written. The proofs take Stet's own libraries on trust.
@@ -117,11 +150,11 @@ smallest float to the largest.
 
 ## What's only tested
 The first three are compared with a plain version in [plain.tests](plain.tests), on random tangled
-meshes in random layouts.
+meshes in random layouts, with numbers, with masks and with no list.
 - The floating-point arithmetic, which the proofs take as it comes: each triangle's own normal,
   tangent and corner angles, whether it has an area in space and in the texture, whether it's mirrored,
-  the limit that a crease angle stands for, scaling an average to unit length, when faces cancel out
-  and what happens then, and turning a tangent to lie at right angles to its normal.
+  the limits that a crease angle and a value of 0 stand for, scaling an average to unit length, when
+  faces cancel out and what happens then, and turning a tangent to lie at right angles to its normal.
 - That every smooth pair of faces on a crowded edge is joined.
 - Which triangle keeps a vertex, and the order of the copies.
 - That every corner gets a unit normal, and a unit tangent at right angles to it.

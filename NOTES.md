@@ -1,7 +1,10 @@
 # Notes
 
 ## Open questions about the spec
-None.
+- What should a call with 16-bit indices do if a copy would be vertex 65536 or later? The ticket asks
+  for the answer that 32-bit indices get, but 16 bits can't hold that index, and cutting it short would
+  break rule 1. For now it's refused with a reason of its own, `too_large_for_u16`. That's so even if
+  the buffer is short, where 32-bit indices are asked for room, since no room would be enough (rule 3).
 
 ## Rules that must always hold
 1. My model keeps its shape. Every triangle keeps its order and its exact corner positions, and each
@@ -26,6 +29,9 @@ None.
     them there.
 12. Giving every triangle the same value, other than 0, gives exactly the answer of giving no list.
 13. Rules 1 to 10 hold with smoothing groups too, and are checked as strongly.
+14. The width of my indices never changes how a model is lit. A mesh that's shaded with 16-bit indices
+    has, byte for byte, the vertices that it gets with 32-bit ones.
+15. Callers with 32-bit indices compile unchanged, and get the same answers as fast.
 
 ## Other rules
 - Faces are joined by their positions, and not by their indices. Importers repeat a vertex at every
@@ -41,7 +47,10 @@ None.
 - A value of 0 means flat. Two faces that both have it are judged as at a crease angle of 0, with its
   0.01 degrees to spare. If just one has it, their edge is sharp.
 - A list without exactly one value for each triangle is refused, even if it's empty. Every other reason
-  comes before that one, apart from lack of room, which comes last.
+  comes before that one, apart from copies that 16 bits can't number, and then lack of room, which
+  comes last.
+- 16-bit indices only limit the numbers of copies. A buffer with more than 65536 vertices in use is
+  shaded if it needs no copy.
 - If more than two faces share an edge, each pair is judged by itself, so both sides of a two-sided
   sheet stay smooth.
 - Faces aren't joined if they only touch at a point, or if they're wound against each other.

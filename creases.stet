@@ -154,6 +154,16 @@ export fn shade_with_groups(
 
   surface = surface_of(vertices, vertex_count, layout, indices, crease_degrees, groups)
   plan = Plan.of(surface)
+  write_vertices(edit vertices, layout, surface, plan)
+  indices.copy_from(plan.split.indices)
+  plan.split.vertex_count()
+}
+
+// Writes a plan's copies, normals and tangents if there's room, and otherwise changes nothing.
+fn write_vertices(edit vertices: [u8], layout: Layout, surface: Surface, plan: Plan) fails Problem {
+  proved require plan.smoothing.follows_rules(surface)
+
+  spec stride = Int(layout.stride)
   needed = plan.split.vertex_count()
   if needed > layout.capacity(vertices) { fail :needs_capacity(needed) }
   frames = frames_of(plan, surface)
@@ -170,8 +180,6 @@ export fn shade_with_groups(
     plan.smoothing,
     read_frames(vertices, layout, plan.split.indices),
   )
-  indices.copy_from(plan.split.indices)
-  needed
 }
 
 fn surface_of(

@@ -3,18 +3,7 @@
 import vectors { Vec3, vec3 }
 import ./creases { Layout, SmoothingGroups, shade_with_groups }
 import ./shaded { each_kind, is_close, shaded_with }
-import ./src/samples { Model, untextured }
-
-// Two faces whose normals differ by 16.26 degrees. The texture is mirrored at their ridge.
-fn roof() -> Model {
-  Model {
-    vertices: [[0, 0, 0, 0, 0], [1, 0, 0, 1, 0], [0, 1, 0, 0, 1], [0, -0.96, -0.28, 0, 1]],
-    indices: [0, 1, 2, 1, 0, 3],
-  }
-}
-
-const roof_normals: List<Vec3<F64>> = [vec3(0, 0, 1), vec3(0, -0.28, 0.96)]
-const ridge_normal: Vec3<F64> = vec3(0, -0.141421, 0.989949)
+import ./src/samples { Model, cube_corner, ridge_normal, roof, roof_normals, untextured }
 
 fn expect_joined(degrees: F32, groups: SmoothingGroups) {
   actual = shaded_with(roof(), degrees, groups, untextured)
@@ -66,14 +55,6 @@ test "flat faces stay joined up to 0.01 degrees" {
   var model = roof()
   model.vertices[3] = [0, -1, F32(degrees.to_radians().tan()), 0, 1]
   expect shaded_with(model, 30, each_kind([0, 0]), untextured).vertex_count == count
-}
-
-// Three faces around the origin, at right angles to each other.
-fn cube_corner() -> Model {
-  Model {
-    vertices: [[0, 0, 0, 0, 0], [1, 0, 0, 0, 0], [0, 1, 0, 0, 0], [0, 0, 1, 0, 0]],
-    indices: [0, 2, 1, 0, 1, 3, 0, 3, 2],
-  }
 }
 
 test "faces with different numbers are apart all around a point" {

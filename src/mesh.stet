@@ -65,8 +65,7 @@ pub fn Mesh.read(vertices: [u8], layout: Layout, indices: [u32]) -> Mesh fails P
     })
 
   vertex_count = layout.capacity(vertices)
-  if indices.size % 3 != 0 { fail :partial_triangle }
-  if not can_number(vertex_count, indices.size) { fail :too_large }
+  check_counts(vertex_count, indices.size)
   if indices.find_where(index => index >= vertex_count) is some(at) { fail :bad_index(at) }
 
   positions = List.filled_by(
@@ -96,6 +95,12 @@ pub spec fn is_finite(vertex: [u8], layout: Layout) -> Bool {
     } else {
       true
     }
+}
+
+// Refuses a mesh whose counts are wrong, whatever its buffers hold.
+pub fn check_counts(vertex_count: Size, corner_count: Size) fails Problem {
+  if corner_count % 3 != 0 { fail :partial_triangle }
+  if not can_number(vertex_count, corner_count) { fail :too_large }
 }
 
 // Whether 32-bit indices would be enough even if every corner needed a copy. The largest index is

@@ -127,6 +127,25 @@ pub fn Model.scatter(edit self, corners: [u32; 3], edit rng: random.Rng) {
   for k in 0..3 { @indices.insert(at + k, corners[(first + k) % 3]) }
 }
 
+// Two faces whose normals differ by 16.26 degrees. The texture is mirrored at their ridge.
+pub fn roof() -> Model {
+  Model {
+    vertices: [[0, 0, 0, 0, 0], [1, 0, 0, 1, 0], [0, 1, 0, 0, 1], [0, -0.96, -0.28, 0, 1]],
+    indices: [0, 1, 2, 1, 0, 3],
+  }
+}
+
+pub const roof_normals: List<Vec3<F64>> = [vec3(0, 0, 1), vec3(0, -0.28, 0.96)]
+pub const ridge_normal: Vec3<F64> = vec3(0, -0.141421, 0.989949)
+
+// Three faces around the origin, at right angles to each other.
+pub fn cube_corner() -> Model {
+  Model {
+    vertices: [[0, 0, 0, 0, 0], [1, 0, 0, 0, 0], [0, 1, 0, 0, 0], [0, 0, 1, 0, 0]],
+    indices: [0, 2, 1, 0, 1, 3, 0, 3, 2],
+  }
+}
+
 // A cube around the origin, with a vertex for each of its eight points. A vertex's bits say which
 // of x, y and z are 1 and not -1.
 pub fn cube() -> Model {

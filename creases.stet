@@ -5,7 +5,7 @@ pub module
 import vectors { vec3 }
 import ./src/frames { frames_of, normal_is_broken }
 import ./src/layout as layouts
-import ./src/mesh { Mesh, used_part }
+import ./src/mesh { Mesh, check_counts, used_part }
 import ./src/plan { Plan }
 import ./src/problem as problems
 import ./src/results {
@@ -157,6 +157,53 @@ export fn shade_with_groups(
   write_vertices(edit vertices, layout, surface, plan)
   indices.copy_from(plan.split.indices)
   plan.split.vertex_count()
+}
+
+// Does the same as `shade`, with 16-bit indices. A mesh is refused if it needs a copy that they
+// can't number.
+export fn shade_u16(
+  edit vertices: [u8],
+  vertex_count: Int,
+  layout: Layout,
+  edit indices: [u16],
+  crease_degrees: F32,
+) -> Size fails Problem {
+  claim never panics except [normal_is_broken]
+  claim terminates
+
+  shade_u16_with_groups(edit vertices, vertex_count, layout, edit indices, crease_degrees, :no_list)
+}
+
+// Does the same as `shade_with_groups`, with 16-bit indices. A mesh is refused if it needs a copy
+// that they can't number.
+export fn shade_u16_with_groups(
+  edit vertices: [u8],
+  vertex_count: Int,
+  layout: Layout,
+  edit indices: [u16],
+  crease_degrees: F32,
+  groups: SmoothingGroups,
+) -> Size fails Problem {
+  claim never panics except [normal_is_broken]
+  claim terminates
+
+  // These are `surface_of`'s first checks. Widening too many indices could use up the memory before
+  // it refused them.
+  if CreaseAngle.of(crease_degrees) is none { fail :bad_crease_angle }
+  check_counts(layout.capacity(used_part(vertices, vertex_count, layout)), indices.size)
+
+  wide = indices.map(index => u32(index))
+  surface = surface_of(vertices, vertex_count, layout, wide, crease_degrees, groups)
+  plan = Plan.of(surface)
+  needed = plan.split.vertex_count()
+
+  // No amount of room would help, so this comes before asking for any.
+  has_copies = needed > vertex_count
+  if has_copies and needed - 1 > u16.max_value() { fail :too_large_for_u16 }
+
+  write_vertices(edit vertices, layout, surface, plan)
+  for corner, index in plan.split.indices { indices[corner] = u16(index) }
+  needed
 }
 
 // Writes a plan's copies, normals and tangents if there's room, and otherwise changes nothing.

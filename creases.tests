@@ -83,6 +83,7 @@ test describe {
   :bad_index(7)       => "the index at 7 isn't one of the vertices"
   :not_finite(3)      => "vertex 3 has a number that isn't finite"
   :bad_group_count    => "there isn't one smoothing group for each triangle"
+  :too_large_for_u16  => "the mesh needs copies that 16-bit indices can't number"
 }
 
 test "a tangent points the way that u grows, however the texture is turned or stretched" {

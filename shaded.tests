@@ -1,9 +1,11 @@
 // Shades a sample model, and reads the result as a viewer would.
 
 import vectors { Vec3 }
-import ./creases { Layout, SmoothingGroups, TextureLayout, shade, shade_with_groups }
+import ./creases {
+  Layout, SmoothingGroups, TextureLayout, shade, shade_u16_with_groups, shade_with_groups,
+}
 import ./src/layout as layouts { load_float, load_vec3 }
-import ./src/samples { Model, textured }
+import ./src/samples { Model, textured, untextured }
 
 pub data Shaded { bytes: List<u8>, vertex_count: Size, indices: List<u32>, layout: Layout }
 
@@ -36,6 +38,31 @@ pub fn Shaded.again(self, degrees: F32, groups: SmoothingGroups) -> Shaded {
   vertex_count =
     shade_with_groups(edit bytes, @vertex_count, @layout, edit indices, degrees, groups)
   Shaded { bytes, vertex_count, indices, layout: @layout }
+}
+
+// The buffers before a call.
+pub fn unshaded(model: Model, spare: Size, layout: Layout = untextured) -> Shaded {
+  bytes = model.bytes(spare, layout)
+  Shaded { bytes, vertex_count: model.vertices.size, indices: model.indices, layout }
+}
+
+// Makes a call with the indices in 16 bits, and checks that a refusal changes nothing.
+pub fn shaded_u16(before: Shaded, degrees: F32, groups: SmoothingGroups = :no_list) -> Shaded {
+  given = before.indices.map(index => u16(index))
+  var bytes = copy before.bytes, indices = copy given
+  vertex_count = shade_u16_with_groups(
+    edit bytes,
+    before.vertex_count,
+    before.layout,
+    edit indices,
+    degrees,
+    groups,
+  ) catch problem {
+    expect bytes == before.bytes and indices == given
+    fail problem
+  }
+
+  Shaded { bytes, vertex_count, indices: indices.map(index => u32(index)), layout: before.layout }
 }
 
 pub fn Shaded.vertex_at(self, corner: Size) -> [u8] {

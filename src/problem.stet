@@ -19,6 +19,9 @@ pub type Problem =
   | not_finite(Size)
   // The list of smoothing groups has more or fewer values than there are triangles.
   | bad_group_count
+  // The indices are 16 bits wide, and a copy would be vertex 65536 or later. More room won't help,
+  // but 32-bit indices will.
+  | too_large_for_u16
 
 Problem is Shown {
   fn text(self) -> Text {
@@ -32,6 +35,7 @@ Problem is Shown {
       :bad_index(at) => "the index at {at} isn't one of the vertices"
       :not_finite(vertex) => "vertex {vertex} has a number that isn't finite"
       :bad_group_count => "there isn't one smoothing group for each triangle"
+      :too_large_for_u16 => "the mesh needs copies that 16-bit indices can't number"
     }
   }
 }

@@ -1,0 +1,133 @@
+// Calls with 16-bit indices, whose answers were worked out by hand.
+
+import vectors { vec3 }
+import ./creases { SmoothingGroups, shade_u16 }
+import ./shaded { each_kind, is_close, shaded_u16, unshaded }
+import ./src/samples { Model, cube_corner, ridge_normal, roof, roof_normals, textured, untextured }
+
+fn expect_joined(degrees: F32, groups: SmoothingGroups) {
+  actual = shaded_u16(unshaded(roof(), spare: 2), degrees, groups)
+  expect actual.vertex_count == 4 and actual.indices == roof().indices
+  for corner in 0..2 { expect is_close(actual.normal(corner), ridge_normal) }
+  expect shaded_u16(actual, degrees, groups) == actual
+}
+
+fn expect_split(degrees: F32, groups: SmoothingGroups) {
+  actual = shaded_u16(unshaded(roof(), spare: 2), degrees, groups)
+  expect actual.vertex_count == 6 and actual.indices == [0, 1, 2, 4, 5, 3]
+  for corner in 0..6 {
+    expect is_close(actual.normal(corner), roof_normals[corner / 3])
+  }
+
+  expect shaded_u16(actual, degrees, groups) == actual
+}
+
+test "the angle decides whether a roof is split" {
+  expect_joined(30, :no_list)
+  expect_split(10, :no_list)
+}
+
+test "smoothing groups have their say, and are still 32 bits wide" {
+  expect_split(30, :numbers([1, 3]))
+  expect_joined(30, :masks([1, 3]))
+  expect_joined(30, :masks([65536, 65536]))
+}
+
+test "a mirrored seam gets its own tangents, and shares its normal" {
+  actual = shaded_u16(unshaded(roof(), spare: 2, layout: textured), 30)
+  expect actual.vertex_count == 6 and actual.indices == [0, 1, 2, 4, 5, 3]
+  for corner in [0, 1, 3, 4] { expect is_close(actual.normal(corner), ridge_normal) }
+  for corner in 0..6 {
+    expect is_close(actual.tangent(corner), vec3(1, 0, 0))
+    expect actual.handedness(corner) == if corner < 3 { 1 } else { -1 }
+  }
+}
+
+test "the indices may be part of a longer list" {
+  var bytes = cube_corner().bytes(spare: 5)
+  var list: List<u16> = [777, 0, 2, 1, 0, 1, 3, 0, 3, 2, 888]
+  expect shade_u16(edit bytes, 4, untextured, edit list[1..10], 30) == 9
+  expect list == [777, 0, 2, 1, 4, 5, 3, 6, 7, 8, 888]
+}
+
+test "if the copies won't fit, the exact capacity is reported" {
+  expect shaded_u16(unshaded(roof(), spare: 1), 10) fails :needs_capacity(6)
+}
+
+test "a broken model is refused, and a bad index's position counts indices" {
+  var before = unshaded(roof(), spare: 2)
+  expect shaded_u16(before, 10, each_kind([1])) fails :bad_group_count
+
+  before.indices[5] = each(u32(4), 40000, 65535)
+  expect shaded_u16(before, 10) fails :bad_index(5)
+
+  before.indices.truncate(5)
+  expect shaded_u16(before, 10) fails :partial_triangle
+}
+
+test "vertices with no indices are left as they are" {
+  before = unshaded(Model { ..roof(), indices: [] }, spare: 0)
+  expect shaded_u16(before, 30) == before
+}
+
+test "a floor in two groups is split along their border" {
+  var floor = Model { vertices: [], indices: [] }, values = List<u32>()
+  for y in 0..=200 {
+    for x in 0..=200 {
+      floor.vertices.push([F32(x), F32(y), 0, 0, 0])
+      if x == 200 or y == 200 { continue }
+
+      a = u32(201 * y + x)
+      floor.indices.extend([a, a + 1, a + 202, a, a + 202, a + 201])
+      values.grow_by(2, if x < 100 { 1 } else { 2 })
+    }
+  }
+
+  before = unshaded(floor, spare: 201)
+  whole = shaded_u16(before, 30)
+  expect whole.vertex_count == 40401 and whole.indices == floor.indices
+
+  halved = shaded_u16(before, 30, :numbers(values))
+  expect halved.vertex_count == 40602 and halved == before.again(30, :numbers(values))
+  for corner in 0..floor.indices.size {
+    expect whole.normal(corner) == vec3(0, 0, 1) and halved.normal(corner) == vec3(0, 0, 1)
+  }
+}
+
+// The roof, and then vertices that aren't used, up to this many in all.
+fn padded_roof(count: Size) -> Model {
+  var model = roof()
+  model.vertices.grow_to(count, model.vertices[3])
+  model
+}
+
+test "a copy may be vertex 65535" {
+  model = padded_roof(65534)
+  expect shaded_u16(unshaded(model, spare: 1), 10) fails :needs_capacity(65536)
+
+  before = unshaded(model, spare: 2)
+  actual = shaded_u16(before, 10)
+  expect actual.indices == [0, 1, 2, 65534, 65535, 3] and actual == before.again(10, :no_list)
+}
+
+test "a copy after vertex 65535 is refused whatever the room, and whatever it's for" {
+  model = padded_roof(each(65535, 65536, 70000))
+  spare = each(0, 2)
+  expect shaded_u16(unshaded(model, spare), 10) fails :too_large_for_u16
+  expect shaded_u16(unshaded(model, spare), 30, :numbers([1, 2])) fails :too_large_for_u16
+  expect shaded_u16(unshaded(model, spare, textured), 30) fails :too_large_for_u16
+}
+
+test "a mesh that needs no copy may use vertex 65535, and have any number after it" {
+  var before = unshaded(padded_roof(each(65536, 65537, 70000)), spare: 0)
+  before.indices[5] = 65535
+  expect shaded_u16(before, 30) == before.again(30, :no_list)
+}
+
+test "a broken model's own reason comes before its copies are found to be too many" {
+  var model = padded_roof(65536)
+  expect shaded_u16(unshaded(model, spare: 2), 10, :numbers([1])) fails :bad_group_count
+
+  model.vertices[2][0] = F32.nan()
+  expect shaded_u16(unshaded(model, spare: 2), 10) fails :not_finite(2)
+}

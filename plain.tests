@@ -6,7 +6,7 @@ import math { tau }
 import random
 import vectors { Vec2, Vec3, vec2, vec3 }
 import ./creases { Layout, SmoothingGroups, TextureLayout, shade }
-import ./shaded { Shaded, each_kind, is_close, shaded, shaded_with }
+import ./shaded { Shaded, each_kind, is_close, shaded, shaded_u16, shaded_with, unshaded }
 import ./src/samples { Model, any_layout, square, textured, untextured }
 
 // A triangle as seen from one of its corners, which is first in each array. Its handedness is 0 if
@@ -579,6 +579,51 @@ test "the value of a triangle with no area changes nothing" (seed: u64, degrees:
     == shaded_with(model, F32(degrees), :numbers(values))
   expect shaded_with(model, F32(degrees), :masks(others))
     == shaded_with(model, F32(degrees), :masks(values))
+}
+
+test "16-bit indices get the answer that 32-bit ones do" (seed: u64, degrees: Degrees) {
+  model = each(tangle(seed), book(seed), splintered(seed, miss: 0.0002))
+  values = any_values(model, seed)
+  before = unshaded(model, spare: each(0, 5, model.indices.size), layout: any_layout(~seed))
+  expect_same_answer(before, F32(degrees), each(:no_list, :numbers(values), :masks(values)))
+}
+
+test "they get the same reason, however many things are wrong" (seed: u64) {
+  var model = tangle(seed), values = any_values(model, seed), rng = random.new(~seed)
+  if rng.below(4) == 0 { values.push(1) }
+  if rng.below(4) == 0 { model.vertices[0][rng.below(5)] = F32.nan() }
+  if rng.below(4) == 0 { model.scatter([0, 1, u32(rng.below(65536))], edit rng) }
+  if rng.below(4) == 0 { model.indices.push(0) }
+
+  var before = unshaded(model, spare: rng.below(20), layout: textured)
+  if rng.below(4) == 0 { before.vertex_count += 20 }
+  if rng.below(4) == 0 { before.layout.stride = u32(rng.below(48)) }
+  expect_same_answer(before, if rng.below(4) == 0 { 181 } else { 30 }, each_kind(values))
+}
+
+fn expect_same_answer(before: Shaded, degrees: F32, groups: SmoothingGroups) {
+  expected = before.again(degrees, groups) catch expected_problem {
+    _ = shaded_u16(before, degrees, groups) catch problem {
+      expect problem == expected_problem
+      return
+    }
+
+    panic("only the 32-bit indices were refused")
+  }
+
+  expect shaded_u16(before, degrees, groups) == expected
+}
+
+test "they're refused just if the answer has an index that they can't hold" {
+  var model = book(u64(each(0..8)))
+  copies = shaded(model, 30).vertex_count - model.vertices.size
+  model.vertices.grow_to(each(65536, 65537) - copies, [0; 5])
+  before = unshaded(model, spare: each(copies / 2, copies), layout: textured)
+  if shaded(model, 30).indices.all(index => index <= 65535) {
+    expect_same_answer(before, 30, :no_list)
+  } else {
+    expect shaded_u16(before, 30) fails :too_large_for_u16
+  }
 }
 
 const extremes: List<F32> = [0, -0.0, 1, 1.0000001, -1, 1e-45, -1e-30, 1e-7, 1e20, 3.4e38, -3.4e38]

@@ -100,6 +100,16 @@ Model pile(uint32_t triangles) {
   return model;
 }
 
+// The model's triangles over and over, until there are at least this many.
+Model layered(const Model &layer, uint32_t triangles) {
+  Model model = layer;
+  while (model.indices.size() / 3 < triangles) {
+    model.indices.insert(model.indices.end(), layer.indices.begin(), layer.indices.end());
+  }
+
+  return model;
+}
+
 // A smoothing group for each triangle.
 std::vector<uint32_t> values(uint32_t triangles, uint32_t value_of(uint32_t triangle)) {
   std::vector<uint32_t> list;
@@ -118,6 +128,11 @@ uint32_t one_or_every_bit(uint32_t triangle) { return triangle % 2 ? UINT32_MAX 
 
 bool is_unit(const float *v) { return std::fabs(std::hypot(v[0], v[1], v[2]) - 1) < 1e-6; }
 
+void report(const char *name, const Model &model, size_t copies, double milliseconds, bool is_right) {
+  std::printf("%-9s %9zu triangles %9zu copies %7.0f ms%s\n", name, model.indices.size() / 3, copies, milliseconds,
+              is_right ? "" : "  WRONG");
+}
+
 // Shades the model in a buffer with room for just the copies that it should need.
 bool run(const char *name, const Model &before, size_t copies, std::optional<creases_SmoothingGroups> groups = {},
          float crease_degrees = 30) {
@@ -134,8 +149,33 @@ bool run(const char *name, const Model &before, size_t copies, std::optional<cre
                std::memcmp(vertex.position, before.vertices[before.indices[corner]].position, 12) == 0;
   }
 
-  std::printf("%-9s %9zu triangles %9zu copies %7.0f ms%s\n", name, model.indices.size() / 3, copies, time.count(),
-              is_right ? "" : "  WRONG");
+  report(name, model, copies, time.count(), is_right);
+  return is_right;
+}
+
+// With 16-bit indices, a model should get the answer for 32-bit ones, or be refused if they can't hold it.
+bool run_u16(const char *name, Model model) {
+  Model expected = model;
+  shade(expected, 30);
+  size_t count = model.vertices.size();
+  model.vertices.resize(expected.vertices.size());
+  const Model before = model;
+  std::vector<uint16_t> indices(model.indices.begin(), model.indices.end());
+  creases_MutableBytes bytes = bytes_of(model);
+
+  auto start = std::chrono::steady_clock::now();
+  creases_IntOrProblem result =
+      creases_shade_u16(bytes, int64_t(count), &vertex_layout, {indices.data(), indices.size()}, 30);
+  std::chrono::duration<double, std::milli> time = std::chrono::steady_clock::now() - start;
+
+  bool fits = std::ranges::max(expected.indices) <= UINT16_MAX;
+  bool is_shaded = result.kind == creases_IntOrProblem_ok && size_t(result.ok) == expected.vertices.size();
+  bool is_refused =
+      result.kind == creases_IntOrProblem_failed && result.failed.kind == creases_Problem_too_large_for_u16;
+  const Model &after = fits ? expected : before;
+  bool is_right = (fits ? is_shaded : is_refused) && std::ranges::equal(indices, after.indices) &&
+                  std::memcmp(bytes.data, after.vertices.data(), bytes.size) == 0;
+  report(name, model, model.vertices.size() - count, time.count(), is_right);
   return is_right;
 }
 
@@ -164,5 +204,9 @@ int main(int argc, char **argv) {
   // At 180 degrees, the pile's backs are joined to its fronts. But they're mirrored, so no two share a tangent.
   is_right &= run("pile", alternating(pile(pages)), 3 * size_t(pages - 1),
                   as_masks(values(pages, one_or_every_bit)), 180);
+
+  // These have 16-bit indices. At a million triangles, the second needs 70,560 vertices.
+  is_right &= run_u16("16-bit", layered(grid(250, false), triangles));
+  is_right &= run_u16("too many", layered(grid(180, true), triangles));
   return is_right ? 0 : 1;
 }

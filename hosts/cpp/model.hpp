@@ -39,11 +39,14 @@ inline creases_SmoothingGroups as_masks(const std::vector<uint32_t> &values) {
   return {.kind = creases_SmoothingGroups_masks, .masks = {values.data(), values.size()}};
 }
 
+inline creases_MutableBytes bytes_of(Model &model) {
+  return {reinterpret_cast<uint8_t *>(model.vertices.data()), model.vertices.size() * sizeof(Vertex)};
+}
+
 // Makes one call. The vertices after the first `count` are the spare capacity.
 inline creases_IntOrProblem try_shade(Model &model, size_t count, float crease_degrees,
                                       std::optional<creases_SmoothingGroups> groups = {}) {
-  creases_MutableBytes bytes = {reinterpret_cast<uint8_t *>(model.vertices.data()),
-                                model.vertices.size() * sizeof(Vertex)};
+  creases_MutableBytes bytes = bytes_of(model);
   creases_MutableU32Slice indices = {model.indices.data(), model.indices.size()};
   if (!groups) return creases_shade(bytes, int64_t(count), &vertex_layout, indices, crease_degrees);
   return creases_shade_with_groups(bytes, int64_t(count), &vertex_layout, indices, crease_degrees, &*groups);

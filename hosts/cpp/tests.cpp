@@ -1,6 +1,7 @@
 // Tests what only a C++ caller can show: its own structs, its threads and its memory.
 #include <sys/mman.h>
 
+#include <algorithm>
 #include <cmath>
 #include <cstdio>
 #include <cstdlib>
@@ -37,10 +38,12 @@ Model cube() {
   return model;
 }
 
-bool has_same_bytes(const Model &a, const Model &b) {
-  return a.indices == b.indices && a.vertices.size() == b.vertices.size() &&
+bool has_same_vertices(const Model &a, const Model &b) {
+  return a.vertices.size() == b.vertices.size() &&
          std::memcmp(a.vertices.data(), b.vertices.data(), a.vertices.size() * sizeof(Vertex)) == 0;
 }
+
+bool has_same_bytes(const Model &a, const Model &b) { return a.indices == b.indices && has_same_vertices(a, b); }
 
 bool is_equal(const float *a, const float *b) { return a[0] == b[0] && a[1] == b[1] && a[2] == b[2]; }
 
@@ -127,12 +130,23 @@ void a_model_that_32_bits_might_not_number_is_refused() {
   creases_IntOrProblem result =
       creases_shade({vertex, sizeof vertex}, 1, &vertex_layout, {static_cast<uint32_t *>(indices), count}, 30);
   CHECK(result.kind == creases_IntOrProblem_failed && result.failed.kind == creases_Problem_too_large);
+
+  // 16-bit indices are refused too, without the memory that widening them would take.
+  creases_MutableU16Slice narrow = {static_cast<uint16_t *>(indices), count};
+  creases_Heap heap{};
+  heap.limit = 1 << 20;
+  result = {};
+  CHECK(creases_TRY(&heap, result = creases_shade_u16({vertex, sizeof vertex}, 1, &vertex_layout, narrow, 30)) ==
+        creases_RETURNED);
+  CHECK(result.kind == creases_IntOrProblem_failed && result.failed.kind == creases_Problem_too_large);
   munmap(indices, size);
 }
 
 void empty_buffers_may_be_null() {
   Model model;
   creases_IntOrProblem result = try_shade(model, 0, 30);
+  CHECK(result.kind == creases_IntOrProblem_ok && result.ok == 0);
+  result = creases_shade_u16({}, 0, &vertex_layout, {}, 30);
   CHECK(result.kind == creases_IntOrProblem_ok && result.ok == 0);
 }
 
@@ -186,6 +200,49 @@ void threads_can_shade_their_own_models_at_once(std::optional<creases_SmoothingG
   }
 }
 
+std::vector<uint16_t> narrowed(const Model &model) { return {model.indices.begin(), model.indices.end()}; }
+
+// An odd entry is aligned to only two bytes.
+void u16_indices_may_start_at_any_entry_of_a_list() {
+  Model expected = cube();
+  shade(expected, 30);
+  for (size_t start = 0; start < 32; start++) {
+    Model model = cube();
+    model.vertices.resize(24);
+    std::vector<uint16_t> list(100, 777), expected_list = list;
+    std::ranges::copy(narrowed(model), &list[start]);
+    std::ranges::copy(narrowed(expected), &expected_list[start]);
+
+    creases_IntOrProblem result = creases_shade_u16(bytes_of(model), 8, &vertex_layout, {&list[start], 36}, 30);
+    CHECK(result.kind == creases_IntOrProblem_ok && result.ok == 24);
+    CHECK(list == expected_list && has_same_vertices(model, expected));
+  }
+}
+
+void running_out_of_memory_changes_nothing_with_u16_indices() {
+  creases_SmoothingGroups groups = as_masks(band);
+  Model before = cube(), expected = cube();
+  shade(expected, 180, groups);
+  before.vertices.resize(16);
+
+  Model model = before;
+  std::vector<uint16_t> indices = narrowed(model);
+  auto has_enough = [&](size_t memory_limit) {
+    creases_Heap heap{};
+    heap.limit = memory_limit;
+    return creases_TRY(&heap, creases_shade_u16_with_groups(bytes_of(model), 8, &vertex_layout, {indices.data(), 36},
+                                                            180, &groups)) == creases_RETURNED;
+  };
+
+  size_t limit = 1;
+  for (; !has_enough(limit); limit += 16) {
+    CHECK(indices == narrowed(before) && has_same_vertices(model, before));
+    CHECK(limit < 1 << 20);
+  }
+
+  CHECK(limit > 1 && indices == narrowed(expected) && has_same_vertices(model, expected));
+}
+
 }  // namespace
 
 int main() {
@@ -202,5 +259,7 @@ int main() {
   running_out_of_memory_changes_nothing(as_numbers(band));
   threads_can_shade_their_own_models_at_once();
   threads_can_shade_their_own_models_at_once(as_masks(band));
+  u16_indices_may_start_at_any_entry_of_a_list();
+  running_out_of_memory_changes_nothing_with_u16_indices();
   std::puts("The C++ tests passed.");
 }

@@ -187,6 +187,22 @@ export fn shade_u16_with_groups(
   claim never panics except [normal_is_broken]
   claim terminates
 
+  // A call that's refused changes nothing.
+  claim if fails { vertices == old vertices and indices == old indices }
+
+  // No index is cut short, so every corner keeps its vertex's data.
+  spec stride = Int(layout.stride)
+  claim if succeeds {
+    every corner in 0..indices.size {
+      indices[corner] < result
+        and has_same_data(
+          vertices.chunk(indices[corner], stride),
+          (old vertices).chunk((old indices)[corner], stride),
+          layout,
+        )
+    }
+  }
+
   // These are `surface_of`'s first checks. Widening too many indices could use up the memory before
   // it refused them.
   if CreaseAngle.of(crease_degrees) is none { fail :bad_crease_angle }
@@ -203,12 +219,14 @@ export fn shade_u16_with_groups(
 
   write_vertices(edit vertices, layout, surface, plan)
   for corner, index in plan.split.indices { indices[corner] = u16(index) }
+  prove indices.map(index => u32(index)) == plan.split.indices
   needed
 }
 
 // Writes a plan's copies, normals and tangents if there's room, and otherwise changes nothing.
 fn write_vertices(edit vertices: [u8], layout: Layout, surface: Surface, plan: Plan) fails Problem {
-  proved require plan.smoothing.follows_rules(surface)
+  proved require layout.is_valid(), plan.smoothing.follows_rules(surface)
+  proved require if surface.mesh.has_texture() { layout.texture is not none }
 
   spec stride = Int(layout.stride)
   needed = plan.split.vertex_count()

@@ -1,6 +1,8 @@
 // Rules about more than one call, and about what smoothing groups must never do.
 
-import ./creases { Layout, Problem, SmoothingGroups, shade, shade_with_groups }
+import ./creases {
+  Layout, Problem, SmoothingGroups, shade, shade_u16, shade_u16_with_groups, shade_with_groups,
+}
 import ./src/paths { carries_along }
 import ./src/rules { Link, is_joined, is_linked }
 import ./src/surface { Surface }
@@ -88,6 +90,105 @@ pub fn shade_is_a_call_with_no_list(
     and first_problem == second_problem
     and first == second
     and first_indices == second_indices
+}
+
+// The same goes for `shade_u16`.
+pub fn shade_u16_is_a_call_with_no_list(
+  vertices: [u8],
+  vertex_count: Int,
+  layout: Layout,
+  indices: [u16],
+  crease_degrees: F32,
+) -> Bool {
+  claim result
+
+  var first = copy vertices, first_indices = copy indices, first_problem: Problem? = none
+  first_count = shade_u16(
+    edit first,
+    vertex_count,
+    layout,
+    edit first_indices,
+    crease_degrees,
+  ) catch problem {
+    first_problem = problem
+    0
+  }
+
+  var second = copy vertices, second_indices = copy indices, second_problem: Problem? = none
+  second_count = shade_u16_with_groups(
+    edit second,
+    vertex_count,
+    layout,
+    edit second_indices,
+    crease_degrees,
+    :no_list,
+  ) catch problem {
+    second_problem = problem
+    0
+  }
+
+  first_count == second_count
+    and first_problem == second_problem
+    and first == second
+    and first_indices == second_indices
+}
+
+// 16-bit indices get the answer and the buffers that 32-bit ones do, so that call's claims cover
+// them. The one exception is a mesh that needs a copy after vertex 65535, which is always refused.
+pub fn width_changes_nothing(
+  vertices: [u8],
+  vertex_count: Int,
+  layout: Layout,
+  indices: [u16],
+  crease_degrees: F32,
+  groups: SmoothingGroups,
+) -> Bool {
+  claim result
+
+  var wide = copy vertices, wide_problem: Problem? = none
+  var wide_indices = indices.map(index => u32(index))
+  wide_count = shade_with_groups(
+    edit wide,
+    vertex_count,
+    layout,
+    edit wide_indices,
+    crease_degrees,
+    groups,
+  ) catch problem {
+    wide_problem = problem
+    0
+  }
+
+  var narrow = copy vertices, narrow_indices = copy indices, narrow_problem: Problem? = none
+  narrow_count = shade_u16_with_groups(
+    edit narrow,
+    vertex_count,
+    layout,
+    edit narrow_indices,
+    crease_degrees,
+    groups,
+  ) catch problem {
+    narrow_problem = problem
+    0
+  }
+
+  needed = if wide_problem is some(:needs_capacity(count)) { count } else { wide_count }
+  if needed > max(vertex_count, 65536) { return narrow_problem is some(:too_large_for_u16) }
+
+  // The calls end in the same way, and so they write the same things. Without these steps the
+  // search takes minutes, or gets stuck.
+  proof {
+    prove (narrow_problem is none) == (wide_problem is none)
+    prove narrow_count == wide_count
+    prove narrow_problem == wide_problem
+    prove narrow_indices.map(index => u32(index)) == wide_indices
+    prove narrow == wide
+  }
+
+  narrow_count == wide_count
+    and narrow_problem == wide_problem
+    and narrow == wide
+    and narrow_indices.map(index => u32(index)) == wide_indices
 }
 
 // A face only bends those that it's joined to, so the next two say which creases are always kept.

@@ -45,7 +45,7 @@ int main() {
 - A failure of kind `creases_Problem_needs_capacity` holds the number of vertices to make room for.
   [model.hpp](hosts/cpp/model.hpp) grows a `std::vector` and calls again. Spare room for as many
   vertices as there are indices is always enough. `creases_describe` puts any failure into words.
-- Indices are 32 bits, and a triangle's run counterclockwise from its front.
+- Indices are 32 bits in this call, and a triangle's run counterclockwise from its front.
 - An edge is sharp if its faces' normals differ by more than the crease angle, from 0 to 180 degrees.
 - A triangle with an angle of more than 179.99 degrees has its corners in a line, and counts as having
   no area. It keeps its indices, and has no effect on other faces. A long thin triangle with no such
@@ -82,6 +82,21 @@ To let a model's own groups say where its creases are, make this call in place o
 - A list of the wrong length, even an empty one, is refused with `creases_Problem_bad_group_count`.
 - The list is only read, so threads may share it. It mustn't overlap either buffer.
 
+### With 16-bit indices
+```cpp
+  uint16_t indices[6] = {0, 1, 2, 1, 0, 3};
+  creases_IntOrProblem result = creases_shade_u16(
+      {reinterpret_cast<uint8_t *>(vertices), sizeof vertices}, 4, &layout, {indices, 6}, 30);
+```
+- For smoothing groups, call `creases_shade_u16_with_groups`, and add `&groups`. Their values are still
+  32 bits wide.
+- The answer is the one that 32-bit indices get. The indices are rewritten in place, and may start at
+  any entry of a longer list.
+- If a copy would be vertex 65536 or later, the call is refused with `creases_Problem_too_large_for_u16`,
+  whatever the room. Shade that mesh with 32-bit indices, or in parts.
+- 65535 is an ordinary index, and a copy may get it. So draw with primitive restart off.
+- The call widens the indices in its scratch memory, which takes 12 more bytes a triangle.
+
 ### Time and memory
 A million triangles in a smooth grid take about 0.3 seconds on one core, and 140 MB of scratch memory.
 Scattered at random over three million vertices, they take 3 seconds and 520 MB. All on one edge,
@@ -91,6 +106,7 @@ unless the call is inside `creases_TRY`, as [tests.cpp](hosts/cpp/tests.cpp) sho
 
 ## What's proved
 These hold for every input and every layout, with or without smoothing groups, unless memory runs out.
+They hold for 16-bit indices too, apart from their one extra refusal.
 
 **Your data**
 - Every triangle keeps its order and its exact corner positions. Each corner keeps every other byte
@@ -122,6 +138,11 @@ These hold for every input and every layout, with or without smoothing groups, u
   their masks have no bit in common, unless both have flat faces.
 - One value for every triangle, other than 0, makes the same edges smooth as no list does. That the
   buffers then match byte for byte is only tested.
+
+**16-bit indices**
+- A mesh that needs a copy after vertex 65535 is refused for that reason, and is never asked for room.
+- Every other call gives what it would with 32-bit indices: the same count or the same refusal, the
+  same index values, and the same vertices, byte for byte.
 
 **Capacity**
 - Every copy is needed: nothing can keep those faces apart with fewer, short of merging or reusing
@@ -160,6 +181,7 @@ meshes in random layouts, with numbers, with masks and with no list.
 - That every corner gets a unit normal, and a unit tangent at right angles to it.
 - That shading a mesh again changes nothing.
 - Which reason a broken model is refused with.
+- That the entries around a C++ caller's 16-bit indices aren't touched.
 - Calls from C++, including from several threads, with too little memory, and on a million triangles.
   [test/hosts.sh](test/hosts.sh) runs those.
 - The viewer, whose pictures, words and exit codes [test/viewer.sh](test/viewer.sh) compares.

@@ -105,8 +105,24 @@ unless the call is inside `creases_TRY`, as [tests.cpp](hosts/cpp/tests.cpp) sho
 [NOTES.md](NOTES.md) has the finer rules.
 
 ## What's proved
-These hold for every input and every layout, with or without smoothing groups, unless memory runs out.
-They hold for 16-bit indices too, apart from their one extra refusal.
+These hold for every mesh and layout, with or without smoothing groups, unless memory runs out. They
+hold for 16-bit indices too, apart from their one extra refusal.
+
+An edge between two faces is *smooth* if both have exactly the same positions at its ends, they're
+wound the same way, and the crease angle and the groups allow it. Faces are *joined* at a point if
+smooth edges lead from one to the other around it. An edge is a *seam* if the texture jumps or is
+mirrored there.
+
+The proofs stop in three places.
+- **Arithmetic is only tested.** That includes which way a face points, whether it has an area, whether
+  it's mirrored, and the limit that a crease angle stands for. So it's proved which faces count toward
+  a normal or a tangent, given those answers, but not that it points the right way.
+- **An edge with more than two faces on it is *crowded*,** as on a two-sided sheet. It's proved that
+  no wrong pair is joined there, but only tested that every smooth pair is. The two rules marked †
+  are proved as if such edges were sharp.
+- **Your pointers and sizes are taken on trust,** as are Stet's own libraries. A null pointer to the
+  layout or the groups crashes. Arguments that overlap, or a kind of groups that isn't in the header,
+  may abort the call.
 
 **Your data**
 - Every triangle keeps its order and its exact corner positions. Each corner keeps every other byte
@@ -116,28 +132,25 @@ They hold for 16-bit indices too, apart from their one extra refusal.
 - A call that's refused changes neither buffer.
 
 **Normals and tangents,** as you read them from your buffer
-- Faces that are joined around a point by smooth edges have the same normal there. If those edges
-  have no seam in the texture, they have the same tangent too. The proof stops at a *crowded* edge,
-  which is one with more than two faces on it, as on a two-sided sheet.
-- At each corner of a triangle with an area, the normal is worked out from its own face and faces that
-  smooth edges join to it, and no other face counts. If it has an area in the texture, its tangent is
-  worked out from that normal and the faces that are joined with no seam. That either then points the
-  right way is only tested.
-- Two faces with an area only share a vertex if they're joined there. If both have an area in the
-  texture, they have to be joined with no seam.
-- A corner's w is -1 if its own face is mirrored and 1 if it's upright, whatever its neighbors are.
-- A triangle with no area keeps its indices, joins no faces, counts toward no normal or tangent, and
-  needs no copy. A vertex that only such triangles use gets the normal (0, 0, 1).
-- A triangle with no area in the texture joins no tangents, counts toward none, and needs no copy for
-  one. Finding the triangles of either kind is only tested.
+- Faces that are joined at a point have the same normal there. If they're joined with no seam, they
+  have the same tangent too. †
+- A face's normal at a corner comes only from itself and the faces that are joined to it there. Its
+  tangent comes only from that normal, itself and the faces that are joined to it with no seam.
+- Two faces only share a vertex if they're joined there with no seam.
+- A corner's w is -1 if its own face is mirrored and 1 if it isn't, whatever its neighbors are.
+
+Two kinds of triangle have their own rules in place of those.
+- One with no area keeps its indices, joins no faces, counts toward no normal or tangent, and needs no
+  copy. A vertex that only such triangles use gets the normal (0, 0, 1).
+- One with no area in the texture follows the rules for normals. But it joins no tangents, counts
+  toward none, and needs no copy for one, so it may have a neighbor's tangent and w.
 
 **Smoothing groups**
-- A smooth edge, above, is one that both the groups and the angle allow. So a face only bends
-  another at a point if such edges join them there, even if the edges are crowded.
-- Faces with different numbers are never joined. Nor is one part of a model joined to the rest if
-  their masks have no bit in common, unless both have flat faces.
-- One value for every triangle, other than 0, makes the same edges smooth as no list does. That the
-  buffers then match byte for byte is only tested.
+- Faces with different numbers are never joined.
+- With masks, a part of a model is never joined to the rest if the two use different bits, unless both
+  have faces with the value 0.
+- Giving every triangle one value, other than 0, makes the same edges smooth as giving no list. That
+  the buffers then match byte for byte is only tested.
 
 **16-bit indices**
 - A mesh that needs a copy after vertex 65535 is refused for that reason, and is never asked for room.
@@ -145,37 +158,37 @@ They hold for 16-bit indices too, apart from their one extra refusal.
   same index values, and the same vertices, byte for byte.
 
 **Capacity**
-- Every copy is needed: nothing can keep those faces apart with fewer, short of merging or reusing
-  your vertices. Faces that aren't joined are kept apart even if their normals happen to agree. If
-  there are crowded edges, it's only proved that there are no more copies than if those were sharp.
+- Every copy is needed to keep apart faces that aren't joined, or that have a seam between them. They're
+  kept apart even if their normals happen to agree, and your own vertices are never merged or reused. †
 - The reported capacity is exact. The same mesh succeeds with that count in any buffer that has the
   room, and is told the same number in any that hasn't.
 
 **Refusals and crashes**
-- An angle is accepted just if it's from 0 to 180, and a layout just if its fields are inside the
-  vertex and nothing overlaps the normal or the tangent. With those, and a vertex count that fits the
-  buffer, a mesh with whole triangles, indices in range and finite numbers is refused only for lack of
-  room, for having 2³² or more vertices and indices in all, or for the length of its list of groups.
-- A list without one value for each triangle is always refused, and never for lack of room. No other
-  list is refused for its length.
-- Every call ends, and no index, sum or conversion can go out of range. If nothing that you pass overlaps,
-  and the groups' kind is one of the header's, just one check is left that could abort, which is given below.
+- A call is refused if it lacks room or breaks one of these rules, and for nothing else.
+  - The crease angle is from 0 to 180.
+  - The layout's fields are inside the vertex, and nothing overlaps the normal or the tangent.
+  - The vertex count fits the buffer, and there are fewer than 2³² vertices and indices in all.
+  - The indices come in threes, and each is one of the vertices.
+  - The positions and texture coordinates that the triangles use are finite.
+  - A list of groups has one value for each triangle.
+- A call that breaks one of them is never asked for more room.
+- Every call ends, and no index, sum or conversion can go out of range. The one check that could still
+  abort a call is given below.
 
-[rules.stet](src/rules.stet) says what joined means, and [results.stet](src/results.stet) says what's
-written. The proofs take Stet's own libraries on trust.
+[rules.stet](src/rules.stet) says exactly what joined means, and [results.stet](src/results.stet) says
+what's written.
 
 ## What's checked on every call
-Before anything is written, a call aborts if it has worked out a normal that no tangent can be at
-right angles to, such as zero or NaN. That no mesh causes this is only tested, on numbers from the
-smallest float to the largest.
+A call aborts, before anything is written, if it has worked out a normal that's NaN. A normal of zero
+is only caught where the texture gives its vertex no tangent, and a normal's length isn't checked.
+That no mesh causes any of these is only tested, on numbers from the smallest float to the largest.
 
 ## What's only tested
 The first three are compared with a plain version in [plain.tests](plain.tests), on random tangled
 meshes in random layouts, with numbers, with masks and with no list.
-- The floating-point arithmetic, which the proofs take as it comes: each triangle's own normal,
-  tangent and corner angles, whether it has an area in space and in the texture, whether it's mirrored,
-  the limits that a crease angle and a value of 0 stand for, scaling an average to unit length, when
-  faces cancel out and what happens then, and turning a tangent to lie at right angles to its normal.
+- The arithmetic. Besides what's named above, that's each triangle's own tangent and corner angles, the
+  limit for flat faces, scaling an average to unit length, faces that cancel out, and turning a tangent
+  to lie at right angles to its normal.
 - That every smooth pair of faces on a crowded edge is joined.
 - Which triangle keeps a vertex, and the order of the copies.
 - That every corner gets a unit normal, and a unit tangent at right angles to it.

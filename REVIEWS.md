@@ -46,3 +46,76 @@ I saw each of these. None breaks a written rule, but each could hurt a user.
 Two limits that the owner has accepted are as README.md says. A texture that's squeezed 100,000 to 1
 lost its tangent. And at a crease angle of 180, a sloping plate 0.1 wide with a point halfway along
 its diagonal was flat at the origin, but had a normal 62 degrees off at (1000, 1000, 1000).
+
+## 2027-01-07, a second look at the same code (f7ad27f)
+**One bug, in the viewer. None in the library.**
+
+### The bug: the viewer takes minutes on a model made of long, thin faces
+**Input.** A bundle of 10,000 tubes with 48 sides each, such as a CAD program gives for a heat
+exchanger. It has 960,000 triangles. Save this script's output as tubes.obj, and run
+`dist/viewer tubes.obj 30 tubes.pgm`.
+```python
+from math import cos, sin, pi
+for tube in range(10000):
+    for side in range(48):
+        x, y = tube % 100 + 0.4 * cos(side * pi / 24), tube // 100 + 0.4 * sin(side * pi / 24)
+        print(f"v {x:.6f} {y:.6f} 0\nv {x:.6f} {y:.6f} 500")
+    for side in range(48):
+        a, b = 96 * tube + 2 * side + 1, 96 * tube + 2 * ((side + 1) % 48) + 1
+        print("f", a, b, b + 1, a + 1)
+```
+**The right answer** is the picture in seconds. README.md gives 0.3 to 5 seconds for shading a million
+triangles, and the viewer takes 4 s in all if these tubes are 1 long in place of 500. A throwaway copy
+of the viewer saved the long tubes' picture, byte for byte, in 14 s.
+
+**What it did.** It printed nothing for 204 s, and then saved the picture and exited with 0. Two like
+bundles took 139 s and 156 s. The first 1,000 tubes alone took 33 s, and a disc that's one face with
+100,000 corners took 18 s.
+
+### What I tried
+I left out the random meshes and extreme numbers above. Apart from what's listed here, all was right.
+- Spheres, a torus, a tube, a cone, a Möbius strip and a helicoid, of up to two million triangles,
+  against their true normals, tangents and w.
+- 100,000 meshes with each buffer against an unreadable page. Those that were one byte short of room
+  were refused with both buffers read-only.
+- Running out of memory at each allocation on 300 of them, and at every limit on a mesh with crowded
+  edges. Nothing leaked, and a call that stopped left the buffers alone.
+- A million calls in a row, 20,000 short-lived threads, 16 first calls at once, a 32 KB stack, a fork,
+  and four threads on neighboring ranges of one 16-bit list.
+- The header as C++11 to C++23, and the library inside a shared object.
+- Rule 15, against the library from before 16-bit indices (7dd6a4f). Its callers compile unchanged, and
+  its large.cpp runs the same number of instructions, to 0.1%. Twelve meshes of a million triangles got
+  the same bytes, in under 4 s each. They included voxels, layered sheets and positions that might
+  collide in a hash table.
+- The viewer on a pipe, a full disk, vertex colors, names that look like `v` or `f` lines, and faces
+  that come before their vertices.
+
+### For the owner to decide
+I saw each of these. None breaks a written rule, but each could hurt a user.
+
+1. **The textbook sphere gets a dark hole at one pole, at 179 or 180 degrees.** Take 32 by 16 quads,
+   each cut in two, with the corners (cos 2πu sin πv, cos πv, sin 2πu sin πv) worked out in floats. As
+   `sinf(π)` is -0.00000009, one pole is a tiny ring with needles that face inward, and a needle is a
+   real face. That pole's normals point into the sphere, 174 degrees off, on all 32 faces that can be
+   seen there. It happens in README.md's call with groups at 180, and in the viewer's left-hand view.
+   From 30 to 120 degrees it looks right, but gets 95 copies, where a sphere with exact poles gets none.
+2. **A needle too thin to see dents a flat plate, even at 30 degrees and near the origin.** Take the
+   vertices (1, 1, 1), (1.0000002, 1, 1.0000001), (1, 2, 1), (1, 0, 1), (0, 1, 1) and (2, 1, 1), and the
+   triangles 4 0 2, 4 3 0, 1 5 2, 1 3 5, 0 1 2 and 1 0 3. It's flat to the last bit of a float, but
+   vertex 0's normal is 13 degrees off. Of 1,000 such plates, turned at random, 302 were over 5 degrees
+   off. README.md only warns of a dent from coordinates that were "rounded coarsely".
+3. **Where two-sided sheets meet in a T, a back is lit as a front from 90 degrees up,** and not just
+   at 180, as the first review's case 3 has it. Take the vertices (0, 0, 0), (0, 1, 0), (-1, 0, 0),
+   (1, 0, 0) and (0, 0, 1), and the triangles 0 1 2, 1 0 3 and 0 1 4, and then their reverses. At 89
+   degrees each has its own face's normal. At 90 all six have (0, 0, 1) on the shared edge, even the
+   floor's underside, since the wall's faces join it to the top.
+4. **The viewer has three more ways to save a wrong picture and exit with 0.**
+   - A face that goes on to the next line loses the rest of its corners if the backslash touches an
+     entry with a slash. `f 1/1 2/2 3/3\` and then `4/4` draws a triangle. With a space before the
+     backslash, it's refused as a bad face.
+   - A face with fewer than three corners is dropped, even `f 1 99` in a file with four vertices.
+   - Map coordinates are rounded to floats. A square with sides of 0.1 at (500000, 4500000, 0) gives a
+     blank picture.
+5. **The viewer doesn't question the picture's name.** Given the model's own name, it overwrites the
+   model. `viewer bolt.obj 30 --groups` ignores the groups and saves a file named `--groups`. With
+   `/dev/stdout` sent to a file, its line of words overwrites the picture's header.

@@ -169,4 +169,27 @@ done
 
 test "$(outcome 180 --groups --groups </dev/null)" = "$usage" || fail "a fifth argument"
 
+square "f 1 2 3 4" >square.obj
+cp square.obj a.obj
+ln -s a.obj symbolic.pgm
+ln a.obj hard.pgm
+
+# Expects the arguments after $1 to give just that exit code and error, and to leave a.obj as it was.
+expect_model_kept() {
+  expected=$1
+  shift
+  cp a.obj before.obj
+  test "$(./viewer "$@" <a.obj 2>errors || echo "exit $?" && sed 's/^/error: /' errors)" = "$expected" &&
+    cmp -s before.obj a.obj || fail "viewer $*"
+  cp before.obj a.obj
+}
+
+overwrite=$(printf 'exit 1\nerror: viewer: the picture would overwrite the model')
+for picture in a.obj ./a.obj symbolic.pgm hard.pgm; do expect_model_kept "$overwrite" a.obj 30 "$picture"; done
+
+expect_model_kept "$usage" a.obj 30 --groups
+test ! -e ./--groups || fail "an option isn't taken for the picture's name"
+
+for run in first second; do ./viewer a.obj 30 a.pgm >/dev/null || fail "the $run picture is saved"; done
+
 exit $status

@@ -192,4 +192,30 @@ test ! -e ./--groups || fail "an option isn't taken for the picture's name"
 
 for run in first second; do ./viewer a.obj 30 a.pgm >/dev/null || fail "the $run picture is saved"; done
 
+# No two names for one file get past it, whatever else is wrong. Standard input is the model too.
+mkdir folder
+ln -s .. folder/up
+ln -s ../symbolic.pgm folder/chain
+set -- a.obj "$work/a.obj" folder/../a.obj folder/up/a.obj symbolic.pgm folder/chain hard.pgm /dev/stdin
+for model in "$@"; do
+  for picture in "$@"; do
+    expect_model_kept "$overwrite" "$model" 30 "$picture"
+    expect_model_kept "$overwrite" "$model" abc "$picture" --groups
+  done
+done
+
+for picture in -- --group --a.pgm; do
+  expect_model_kept "$usage" a.obj 30 "$picture"
+  expect_model_kept "$usage" a.obj 30 "$picture" --groups
+  test ! -e "./$picture" || fail "no picture is named $picture"
+done
+
+# Any other file may be replaced, even one with the same name and bytes.
+ln -s folder/a.obj other.pgm
+for picture in folder/a.obj other.pgm -a.pgm a--.pgm ./--a.pgm; do
+  cp a.obj "./$picture"
+  ./viewer a.obj 30 "$picture" >/dev/null && cmp -s a.pgm "./$picture" && cmp -s square.obj a.obj ||
+    fail "$picture is replaced"
+done
+
 exit $status

@@ -32,6 +32,7 @@
 14. The width of my indices never changes how a model is lit. A mesh that's shaded with 16-bit indices
     has, byte for byte, the vertices that it gets with 32-bit ones.
 15. Callers with 32-bit indices compile unchanged, and get the same answers as fast.
+16. The viewer never changes the model's file.
 
 ## Other rules
 - Faces are joined by their positions, and not by their indices. Importers repeat a vertex at every
@@ -70,6 +71,10 @@
 - A position or texture coordinate that's infinite or NaN is refused, if a triangle uses it.
 - A layout is refused if a field sticks out of the vertex, or the normal or tangent overlaps a field.
 - Shading a mesh again with the same angle and smoothing groups changes nothing.
+- If the model and the picture are one file, by any name or link, the viewer says
+  `viewer: the picture would overwrite the model`, before it reads anything. That goes to standard
+  error, and exits with 1. Any other file may be replaced.
+- A picture's name that begins with `--` gets the usage line and exit code 2.
 - The viewer gives the same picture, words and exit code if a file begins with a UTF-8 byte order mark.
 - If a face's entry, up to its first slash, isn't a whole number or is too large to read, the viewer
   says `viewer: bad face: ` and the line. If a vertex's coordinate or the crease angle isn't wholly a

@@ -1,6 +1,8 @@
 // A small viewer. It loads an OBJ file, and draws it twice into a PGM picture: on the left with
 // every edge smooth, and on the right with its creases. With --groups, those follow the file's
 // smoothing groups too.
+#include <sys/stat.h>
+
 #include <algorithm>
 #include <array>
 #include <cctype>
@@ -182,14 +184,21 @@ void save_side_by_side(const char *path, const std::vector<uint8_t> &left, const
   if (!file.flush()) throw std::runtime_error(std::string("can't write ") + path);
 }
 
+bool is_same_file(const char *one, const char *other) {
+  struct stat a, b;
+  return stat(one, &a) == 0 && stat(other, &b) == 0 && a.st_dev == b.st_dev && a.st_ino == b.st_ino;
+}
+
 }  // namespace
 
 int main(int argc, char **argv) try {
   bool uses_groups = argc == 5 && std::string_view(argv[4]) == "--groups";
-  if (argc != 4 && !uses_groups) {
+  if ((argc != 4 && !uses_groups) || std::string_view(argv[3]).starts_with("--")) {
     std::cerr << "usage: viewer MODEL.obj CREASE_DEGREES PICTURE.pgm [--groups]\n";
     return 2;
   }
+
+  if (is_same_file(argv[1], argv[3])) throw std::runtime_error("the picture would overwrite the model");
 
   auto [creased, groups] = load_obj(argv[1], uses_groups);
   Model melted = creased;

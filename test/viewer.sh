@@ -218,4 +218,13 @@ for picture in folder/a.obj other.pgm -a.pgm a--.pgm ./--a.pgm; do
     fail "$picture is replaced"
 done
 
+# Prints two files of a triangle each, joined, with $1 at the start of each.
+joined() {
+  printf '%s\n' "${1}v 0 0 0" "v 1 0 0" "v 0 1 0" "f -3 -2 -1" "${1}v 2 0 0" "v 3 0 0" "v 2 1 0" "f -3 -2 -1"
+}
+
+pair=$(joined "" | outcome 30)
+test "$pair" = "$(printf '6 vertices became 6\nexit 0\n' && cksum <actual.pgm)" || fail "two triangles are drawn"
+test "$(joined "$mark" | outcome 30)" = "$pair" || fail "joined files"
+
 exit $status

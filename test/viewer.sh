@@ -227,4 +227,17 @@ pair=$(joined "" | outcome 30)
 test "$pair" = "$(printf '6 vertices became 6\nexit 0\n' && cksum <actual.pgm)" || fail "two triangles are drawn"
 test "$(joined "$mark" | outcome 30)" = "$pair" || fail "joined files"
 
+# Marks change nothing at the start of any line, good or bad.
+for last in "s 2" "" "v 2" "f x" "s x"; do
+  cube "s off" "s 1" "$last" >model.obj
+  unmarked=$(outcome 180 --groups <model.obj)
+  for line in $(seq 17); do
+    test "$(sed "${line}s/^/$mark/" model.obj | outcome 180 --groups)" = "$unmarked" ||
+      fail "a mark on line $line, with '$last'"
+  done
+
+  test "$(sed "s/^/$mark$mark/" model.obj | outcome 180 --groups)" = "$unmarked" ||
+    fail "two marks on every line, with '$last'"
+done
+
 exit $status

@@ -75,7 +75,7 @@
   `viewer: the picture would overwrite the model`, before it reads anything. That goes to standard
   error, and exits with 1. Any other file may be replaced.
 - A picture's name that begins with `--` gets the usage line and exit code 2.
-- The viewer gives the same picture, words and exit code if a file begins with a UTF-8 byte order mark.
+- The viewer gives the same picture, words and exit code if any line begins with UTF-8 byte order marks.
 - If a face's entry, up to its first slash, isn't a whole number or is too large to read, the viewer
   says `viewer: bad face: ` and the line. If a vertex's coordinate or the crease angle isn't wholly a
   number that it can read, it says `viewer: bad vertex: ` and the line, or `viewer: bad crease angle: `

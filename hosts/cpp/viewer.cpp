@@ -25,10 +25,15 @@ using Vec3 = std::array<double, 3>;
 
 constexpr int side = 400;  // The width and height of each view, in pixels.
 
-std::string without_byte_order_mark(std::string_view line) {
+// Skips any byte order marks at the line's start. Returns false if there's no next line.
+bool read_line(std::istream &file, std::string &line) {
+  if (!std::getline(file, line)) return false;
+
   constexpr std::string_view mark = "\xEF\xBB\xBF";
-  while (line.starts_with(mark)) line.remove_prefix(mark.size());
-  return std::string(line);
+  size_t start = 0;
+  while (std::string_view(line).substr(start).starts_with(mark)) start += mark.size();
+  line.erase(0, start);
+  return true;
 }
 
 // Returns nothing unless all of the text is one int or float, and it fits.
@@ -76,9 +81,7 @@ Obj load_obj(const char *path, bool uses_groups) {
 
   Obj obj;
   Model &model = obj.model;
-  bool is_first = true;
-  for (std::string line, word; std::getline(file, line); is_first = false) {
-    if (is_first) line = without_byte_order_mark(line);
+  for (std::string line, word; read_line(file, line);) {
     std::istringstream words(line.substr(0, line.find('#')));
     if (!(words >> word)) continue;
 

@@ -11,7 +11,7 @@ cd "$work"
 
 status=0
 fail() {
-  echo "failed: $1"
+  printf 'failed: %s\n' "$1"
   status=1
 }
 
@@ -239,5 +239,23 @@ for last in "s 2" "" "v 2" "f x" "s x"; do
   test "$(sed "s/^/$mark$mark/" model.obj | outcome 180 --groups)" = "$unmarked" ||
     fail "two marks on every line, with '$last'"
 done
+
+whole=$(outcome 30 <square.obj)
+
+# Expects the square's corners and then the lines $1 to draw the square, with either kind of line end.
+expect_square() {
+  for return in "" '\r'; do
+    test "$(square "$1" | awk "{ print \$0 \"$return\" }" | outcome 30)" = "$whole" || fail "'$1$return'"
+  done
+}
+
+lines() { printf '%s\n' "$@"; }
+
+expect_square "$(lines 'f 1/1 2/2 3/3\' 4/4)"
+expect_square "$(lines 'f 1 2 \' '3\' 4)"
+expect_square "$(lines 'f 1 2 3 \ # more' 4)"
+expect_square 'f 1 2 3 4 \'
+for line in '# models\' 'g a\'; do expect_square "$(lines "$line" "f 1 2 3 4")"; done
+expect_refusal "$(lines 'f 1 2 \' x)" 30 'bad face: f 1 2 \'
 
 exit $status

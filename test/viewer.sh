@@ -258,4 +258,27 @@ expect_square 'f 1 2 3 4 \'
 for line in '# models\' 'g a\'; do expect_square "$(lines "$line" "f 1 2 3 4")"; done
 expect_refusal "$(lines 'f 1 2 \' x)" 30 'bad face: f 1 2 \'
 
+# A face can be broken at any of its spaces, or after its end, however the break is written.
+for break in '\\\n' ' \\\n ' '\\ \t\n' '\\#x\n' '\\ # x\\\n' '\\\n\\\n' '\\\n'"$mark"; do
+  for face in 'f%b1%b2%b3%b4%b' 'f%b1/1%b2//2%b-2/3/3%b-1/%b'; do
+    for at in 1 2 3 4 5 '*'; do
+      set --
+      for space in 1 2 3 4 5; do
+        case $space in $at) set -- "$@" "$break" ;; *) set -- "$@" " " ;; esac
+      done
+
+      expect_square "$(printf "$face" "$@")"
+    done
+  done
+done
+
+# It takes just the next line, whatever that holds. A backslash anywhere else continues nothing.
+for line in "" "# 4"; do expect_triangle "$(lines 'f 1 2 3 \' "$line" 4)" 30; done
+for line in "v 1 1 1" "f 1 3 4"; do expect_refusal "$(lines 'f 1 2 3 \' "$line")" 30 'bad face: f 1 2 3 \'; done
+for line in 'f 1 2 3 # \' 'f 1 2/2\ 3'; do expect_triangle "$(lines "$line" 4)" 30; done
+for line in '\' 'vn 0 0 1 \' 'fo\' 's 1 \'; do expect_square "$(lines "$line" "f 1 2 3 4")"; done
+expect_refusal "$(lines 'v 1 2 \' 3)" 30 'bad vertex: v 1 2 \'
+expect_refusal "$(lines 'v 1 2 3\' "f 1 2 3")" 30 'bad vertex: v 1 2 3\'
+expect_refusal "$(lines 'f 1 2 3 \\' 4)" 30 'bad face: f 1 2 3 \\'
+
 exit $status

@@ -76,6 +76,9 @@
   error, and exits with 1. Any other file may be replaced.
 - A picture's name that begins with `--` gets the usage line and exit code 2.
 - The viewer gives the same picture, words and exit code if any line begins with UTF-8 byte order marks.
+- If a face's line ends in a backslash, apart from white space and any comment, the backslash counts as
+  a space, and the face goes on with the next line, if there is one. No other line is continued. A bad
+  face is shown by its first line.
 - If a face's entry, up to its first slash, isn't a whole number or is too large to read, the viewer
   says `viewer: bad face: ` and the line. If a vertex's coordinate or the crease angle isn't wholly a
   number that it can read, it says `viewer: bad vertex: ` and the line, or `viewer: bad crease angle: `

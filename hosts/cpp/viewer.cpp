@@ -36,6 +36,30 @@ bool read_line(std::istream &file, std::string &line) {
   return true;
 }
 
+std::string without_comment(const std::string &line) { return line.substr(0, line.find('#')); }
+
+// If the text ends in a backslash, apart from white space, makes that a space and returns true.
+bool blank_last_backslash(std::string &text) {
+  size_t last = text.find_last_not_of(" \t\v\f\r");
+  if (last == text.npos || text[last] != '\\') return false;
+  text[last] = ' ';
+  return true;
+}
+
+// Returns a line without its comment. If it's a face that goes on, reads the rest and adds that.
+std::string read_statement(std::istream &file, const std::string &line) {
+  std::string face = without_comment(line), word;
+  bool goes_on = blank_last_backslash(face) && std::istringstream(face) >> word && word == "f";
+  if (!goes_on) return without_comment(line);
+
+  for (std::string next; goes_on && read_line(file, next); face += next) {
+    next = without_comment(next);
+    goes_on = blank_last_backslash(next);
+  }
+
+  return face;
+}
+
 // Returns nothing unless all of the text is one int or float, and it fits.
 template <class Number>
 std::optional<Number> parse(const std::string &text) try {
@@ -82,7 +106,7 @@ Obj load_obj(const char *path, bool uses_groups) {
   Obj obj;
   Model &model = obj.model;
   for (std::string line, word; read_line(file, line);) {
-    std::istringstream words(line.substr(0, line.find('#')));
+    std::istringstream words(read_statement(file, line));
     if (!(words >> word)) continue;
 
     if (word == "v") {

@@ -281,4 +281,16 @@ expect_refusal "$(lines 'v 1 2 \' 3)" 30 'bad vertex: v 1 2 \'
 expect_refusal "$(lines 'v 1 2 3\' "f 1 2 3")" 30 'bad vertex: v 1 2 3\'
 expect_refusal "$(lines 'f 1 2 3 \\' 4)" 30 'bad face: f 1 2 3 \\'
 
+for line in "f 1 2" "f 1 99" f; do expect_refusal "$(lines "f 1 2 3 4" "$line")" 30 "bad face: $line"; done
+
+no_faces=$(printf 'exit 1\nerror: viewer: no faces')
+test "$(outcome 30 </dev/null)" = "$no_faces" || fail "an empty file"
+test "$(square "" | outcome 30)" = "$no_faces" || fail "vertices alone"
+test "$(iconv -f UTF-8 -t UTF-16 square.obj | outcome 30)" = "$no_faces" || fail "UTF-16"
+test "$(tr '\n' '\r' <square.obj | outcome 30)" = "$no_faces" || fail "only carriage returns"
+test "$(outcome abc </dev/null)" = "$(printf 'exit 1\nerror: viewer: bad crease angle: abc')" ||
+  fail "an empty file with a bad crease angle"
+
+expect_model_kept "$no_faces" a.pgm 30 a.obj
+
 exit $status

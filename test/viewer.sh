@@ -293,4 +293,25 @@ test "$(outcome abc </dev/null)" = "$(printf 'exit 1\nerror: viewer: bad crease 
 
 expect_model_kept "$no_faces" a.pgm 30 a.obj
 
+# A face that can't be drawn is never passed over, wherever it is.
+for line in f "f # 1 2 3" 'f\' "f 1" "f -1 -2" "f 1/1/1 2/2/2" "f 1 2 # 3" 'f 1 2 \'; do
+  for around in '%s\n' '%s\n\nf 1 2 3' 'f 1 2 3\n%s'; do
+    expect_refusal "$(printf "$around" "$line")" 30 "bad face: $line"
+  done
+done
+
+# A file with no face never replaces the picture, whatever it holds instead.
+for encoding in UTF-16LE UTF-16BE UTF-32; do iconv -f UTF-8 -t $encoding square.obj >"$encoding.other"; done
+for line in "# f 1 2 3" "l 1 2 3" "p 1" "s 1" "F 1 2 3"; do square "$line" >"$line.other"; done
+lines "solid a" "facet normal 0 0 1" "outer loop" "vertex 0 0 0" >stl.other
+lines "$mark" >mark.other
+for model in *.other expected.pgm; do
+  expect_model_kept "$no_faces" "$model" 30 a.obj
+  expect_model_kept "$no_faces" "$model" 180 a.obj --groups
+done
+
+# Any other reason comes first.
+expect_refusal "v 1" 30 "bad vertex: v 1"
+expect_refusal "" 181 "the crease angle isn't from 0 to 180 degrees"
+
 exit $status

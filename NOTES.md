@@ -83,6 +83,8 @@
   says `viewer: bad face: ` and the line. If a vertex's coordinate or the crease angle isn't wholly a
   number that it can read, it says `viewer: bad vertex: ` and the line, or `viewer: bad crease angle: `
   and what it was given. Each goes to standard error, exits with 1, and writes no picture.
+- A face with fewer than three corners is a bad face. If the viewer finds no face, and nothing else is
+  wrong with the file or the crease angle, it says `viewer: no faces`, in the same way.
 - The viewer ignores `s` lines unless its fourth argument is `--groups`. Any other fourth argument gets
   the usage line and exit code 2. With the option, the right-hand view uses them as numbers, and the
   left-hand one stays melted.

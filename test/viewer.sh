@@ -117,7 +117,7 @@ for angle in "" "30 " "30 40"; do expect_refusal "f 1 2 3" "$angle" "bad crease 
 for line in "f +1 02 -2/x" "f 1 2 3#x" "$(printf 'f 1\t2 3\r')"; do expect_triangle "$line" 30; done
 for angle in +30 30.5 3e1 .5; do expect_triangle "f 1 2 3" "$angle"; done
 for line in "v +1. .5 -1e-3" "v 1 2 3 0.5 0.5 0.5" "v 1 2 3#x" "$(printf 'v 1\t2 3\r')"; do
-  square "$line" | outcome 30 | grep -x "5 vertices became 5" >/dev/null || fail "$line"
+  { square "$line" && echo "f 1 2 3"; } | outcome 30 | grep -x "5 vertices became 5" >/dev/null || fail "$line"
 done
 
 expect_refusal "f 1 2 3" 181 "the crease angle isn't from 0 to 180 degrees"

@@ -122,6 +122,7 @@ Obj load_obj(const char *path, bool uses_groups) {
         face.push_back(uint32_t(*number < 0 ? int(model.vertices.size()) + *number : *number - 1));
       }
 
+      if (face.size() < 3) throw std::runtime_error("bad face: " + line);
       for (size_t k = 2; k < face.size(); k++) {
         model.indices.insert(model.indices.end(), {face[0], face[k - 1], face[k]});
         obj.groups.push_back(group);
@@ -234,6 +235,8 @@ int main(int argc, char **argv) try {
   std::optional<float> degrees = parse<float>(argv[2]);
   if (!degrees) throw std::runtime_error(std::string("bad crease angle: ") + argv[2]);
   shade(creased, *degrees, uses_groups ? std::optional(as_numbers(groups)) : std::nullopt);
+  if (creased.indices.empty()) throw std::runtime_error("no faces");
+
   save_side_by_side(argv[3], draw(melted), draw(creased));
   std::cout << loaded << " vertices became " << creased.vertices.size() << "\n";
 } catch (const std::exception &error) {

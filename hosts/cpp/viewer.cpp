@@ -17,6 +17,7 @@
 #include <type_traits>
 
 #include "model.hpp"
+#include "outline.hpp"
 
 namespace {
 
@@ -105,6 +106,7 @@ Obj load_obj(const char *path, bool uses_groups) {
 
   Obj obj;
   Model &model = obj.model;
+  std::vector<std::vector<uint32_t>> faces;
   for (std::string line, word; read_line(file, line);) {
     std::istringstream words(read_statement(file, line));
     if (!(words >> word)) continue;
@@ -114,7 +116,7 @@ Obj load_obj(const char *path, bool uses_groups) {
         if (!read_coordinate(words, coordinate)) throw std::runtime_error("bad vertex: " + line);
       }
     } else if (word == "f") {
-      std::vector<uint32_t> face;
+      std::vector<uint32_t> &face = faces.emplace_back();
       while (words >> word) {
         // It counts from 1, or back from the end if it's negative.
         std::optional<int> number = parse<int>(word.substr(0, word.find('/')));
@@ -123,10 +125,7 @@ Obj load_obj(const char *path, bool uses_groups) {
       }
 
       if (face.size() < 3) throw std::runtime_error("bad face: " + line);
-      for (size_t k = 2; k < face.size(); k++) {
-        model.indices.insert(model.indices.end(), {face[0], face[k - 1], face[k]});
-        obj.groups.push_back(group);
-      }
+      obj.groups.insert(obj.groups.end(), face.size() - 2, group);
     } else if (word == "s" && uses_groups) {
       std::optional<uint32_t> value = read_smoothing_group(words);
       if (!value) throw std::runtime_error("bad smoothing group: " + line);
@@ -135,6 +134,12 @@ Obj load_obj(const char *path, bool uses_groups) {
   }
 
   if (file.bad()) throw std::runtime_error(std::string("can't read ") + path);
+
+  // This comes last, since a face may come before its vertices.
+  for (const std::vector<uint32_t> &face : faces) {
+    std::ranges::copy(outline::cut(model.vertices, face), std::back_inserter(model.indices));
+  }
+
   return obj;
 }
 

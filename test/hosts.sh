@@ -14,6 +14,9 @@ dist/tests
 compile large
 dist/large
 
+compile outlines
+dist/outlines
+
 # Each of the head's 12 vertices is in three flat faces, and each on the bevel's 2 rims is in two.
 compile viewer
 test "$(dist/viewer hosts/cpp/bolt.obj 30 dist/bolt.pgm)" = "66 vertices became 126"

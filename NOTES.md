@@ -33,6 +33,8 @@
     has, byte for byte, the vertices that it gets with 32-bit ones.
 15. Callers with 32-bit indices compile unchanged, and get the same answers as fast.
 16. The viewer never changes the model's file.
+17. In the viewer, a face that doesn't cross or touch itself keeps its outline, unless the file is
+    refused.
 
 ## Other rules
 - Faces are joined by their positions, and not by their indices. Importers repeat a vertex at every
@@ -76,6 +78,10 @@
   error, and exits with 1. Any other file may be replaced.
 - A picture's name that begins with `--` gets the usage line and exit code 2.
 - The viewer gives the same picture, words and exit code if any line begins with UTF-8 byte order marks.
+- The viewer cuts a face as a fan from its first corner, unless a triangle of that is wound backward. A
+  triangle with no area doesn't count, nor does one whose corners are in a line and that rounding to
+  floats could have turned over. So a point that's written on a straight side doesn't make it concave.
+- A corner that's repeated straight away doesn't count as an outline touching itself.
 - If a face's line ends in a backslash, apart from white space and any comment, the backslash counts as
   a space, and the face goes on with the next line, if there is one. No other line is continued. A bad
   face is shown by its first line.

@@ -15,6 +15,11 @@ build a library to ship, write `release` in place of `build`.
 
 Add `--groups` as the last argument, and the right-hand view follows the file's `s` lines too.
 
+The viewer takes each face as it's seen from the direction where its area is greatest. It may be
+concave, and is cut into triangles that cover just its outline, on its own corners and wound as it is.
+An outline that crosses or touches itself may be cut in any way. A flat face can still get copies where
+a triangle has its corners in a line, as when its details are 10,000 times smaller than it is.
+
 ## Call it
 ```cpp
 #include <cstddef>
@@ -198,3 +203,4 @@ meshes in random layouts, with numbers, with masks and with no list.
 - Calls from C++, including from several threads, with too little memory, and on a million triangles.
   [test/hosts.sh](test/hosts.sh) runs those.
 - The viewer, whose pictures, words and exit codes [test/viewer.sh](test/viewer.sh) compares.
+  [outlines.cpp](hosts/cpp/outlines.cpp) checks how it cuts random faces.

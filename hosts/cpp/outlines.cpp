@@ -1,6 +1,7 @@
 // Cuts random faces into triangles, and judges those in whole numbers, where nothing is rounded.
 #include <algorithm>
 #include <array>
+#include <chrono>
 #include <cmath>
 #include <cstdio>
 #include <map>
@@ -178,6 +179,19 @@ void a_thin_face_keeps_its_outline() {
   }
 }
 
+// A slanting saw blade has only long, thin triangles. Trying them one by one would take minutes.
+void a_large_face_keeps_its_outline() {
+  constexpr int64_t teeth = 200000;
+  Corners corners = {{teeth + 9, teeth - 9, 0}};
+  for (int64_t k = teeth; k >= 0; k--) corners.push_back({k - k % 2, k + k % 2, 0});
+  corners.push_back({9, -9, 0});
+
+  auto start = std::chrono::steady_clock::now();
+  Indices triangles = cut(placed_exactly(corners));
+  expect(std::chrono::steady_clock::now() - start < std::chrono::seconds(10), "a large face", "it's cut in seconds");
+  expect(View(corners).is_covered_by(triangles), "a large face", "it keeps its outline");
+}
+
 void a_tangle_is_still_cut() {
   Corners corners(draw(3, 20));
   int64_t width = draw(0, 5), height = draw(0, 1);
@@ -193,6 +207,7 @@ int main() {
   for (int round = 0; round < 3000; round++) a_face_keeps_its_outline();
   for (int round = 0; round < 30000; round++) a_tangle_is_still_cut();
   a_thin_face_keeps_its_outline();
+  a_large_face_keeps_its_outline();
 
   for (auto &[rule, count] : failures) std::fprintf(stderr, "failed %d times: %s\n", count, rule.c_str());
   return failures.empty() ? 0 : 1;

@@ -95,7 +95,7 @@ struct Obj {
   std::vector<uint32_t> groups;  // A number for each triangle.
 };
 
-// Reads only positions and convex faces, and their smoothing groups if it's asked to.
+// Reads only positions and faces, and their smoothing groups if it's asked to.
 Obj load_obj(const char *path, bool uses_groups) {
   std::ifstream file(path);
   if (!file) throw std::runtime_error(std::string("can't open ") + path);

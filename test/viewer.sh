@@ -343,4 +343,28 @@ expect_outline "0 0 0,3 0 0,3 0 -2,2 0 -2,2 0 -1,1 0 -1,1 0 -2,0 0 -2" "1 2 5 6"
 expect_refusal "$(shape "$wall" "5 6 7 8 11 10")" 30 "the index at 8 isn't one of the vertices"
 expect_refusal "$(shape "$wall" "5 6 7 8 9 10" "1 2 11")" 30 "the index at 14 isn't one of the vertices"
 
+# Expects model.obj to be drawn within $2 seconds, with the words $3 and a picture whose checksum is $4.
+# The checksums are from a viewer that tried every pixel in the box around each triangle.
+expect_in_time() {
+  test "$(timeout "$2" ./viewer model.obj 30 actual.pgm && cksum <actual.pgm)" = "$(lines "$3" "$4 320015")" || fail "$1"
+}
+
+# Prints a bundle of $1 long tubes.
+tubes() {
+  awk -v count="$1" 'BEGIN {
+    step = atan2(0, -1) / 24
+    for (t = 0; t < count; t++) {
+      for (s = 0; s < 48; s++) {
+        x = t % 100 + 0.4 * cos(s * step); y = int(t / 100) + 0.4 * sin(s * step)
+        printf "v %.6f %.6f 0\nv %.6f %.6f 500\n", x, y, x, y
+        a = 96 * t + 2 * s + 1; b = 96 * t + 2 * ((s + 1) % 48) + 1
+        print "f", a, b, b + 1, a + 1
+      }
+    }
+  }'
+}
+
+tubes 1000 >model.obj
+expect_in_time "1,000 long tubes" 10 "96000 vertices became 96000" 316853596
+
 exit $status

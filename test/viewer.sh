@@ -367,4 +367,29 @@ tubes() {
 tubes 1000 >model.obj
 expect_in_time "1,000 long tubes" 10 "96000 vertices became 96000" 316853596
 
+tubes 10000 >model.obj
+expect_in_time "10,000 long tubes" 60 "960000 vertices became 960000" 3323492
+
+# Prints $1 triangles that run between the corners of a cube, and are about $2 of its width across.
+scatter() {
+  awk -v count="$1" -v width="$2" 'function draw() { return (seed = (seed * 16807 + 1) % 2147483647) / 2147483647 }
+  BEGIN {
+    for (t = 0; t < count; t++) {
+      for (corner = 0; corner < 3; corner++) {
+        for (k = 0; k < 3; k++) p[k] = corner < 2 ? int(2 * draw()) + draw() / 4 : p[k] + width * (draw() - 0.5)
+        printf "v %.9f %.9f %.9f\n", p[0], p[1], p[2]
+      }
+      print "f -3 -2 -1"
+    }
+  }'
+}
+
+# The time goes by what a triangle covers, and no pixel at its rim is lost or gained, however thin it is.
+scatter 300 1 >model.obj
+expect_in_time "wide triangles" 10 "900 vertices became 900" 2483484
+scatter 200000 0.0001 >model.obj
+expect_in_time "thin triangles" 10 "600000 vertices became 600000" 767366696
+scatter 200000 0.0000001 >model.obj
+expect_in_time "triangles as thin as rounding" 10 "600000 vertices became 600000" 3774887032
+
 exit $status

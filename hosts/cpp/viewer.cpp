@@ -170,6 +170,25 @@ std::vector<Vec3> project(const Model &model) {
 
 double twice_area(Vec3 a, Vec3 b, Vec3 c) { return (c[0] - a[0]) * (b[1] - a[1]) - (b[0] - a[0]) * (c[1] - a[1]); }
 
+// A pixel is drawn unless a corner's weight there is below this, so that rounding leaves no cracks.
+constexpr double least_weight = -1e-5;
+
+// Returns the first and last columns in which a triangle might be drawn on row y.
+std::pair<int, int> columns(Vec3 a, Vec3 b, Vec3 c, int y) {
+  // Inside a view, rounding changes an area by far less than 1e-8.
+  double least_area = least_weight * twice_area(a, b, c) - 1e-8;
+  double first = int(std::min({a[0], b[0], c[0]})), last = int(std::max({a[0], b[0], c[0]}));
+  for (auto [from, to] : {std::pair{a, b}, {b, c}, {c, a}}) {
+    // The area between a pixel and this side grows by the same amount with each column.
+    double growth = to[1] - from[1], shortfall = least_area - twice_area({0.5, y + 0.5, 0}, from, to);
+    if (growth > 0) first = std::max(first, shortfall / growth);
+    if (growth < 0) last = std::min(last, shortfall / growth);
+  }
+
+  if (first > last) return {0, -1};
+  return {int(std::ceil(first)), int(last)};
+}
+
 uint8_t brightness(Vec3 normal) {
   double lit = (-0.48 * normal[0] + 0.6 * normal[1] + 0.64 * normal[2]) / std::hypot(normal[0], normal[1], normal[2]);
   return uint8_t(50 + 200 * std::max(0.0, lit));
@@ -187,11 +206,11 @@ std::vector<uint8_t> draw(const Model &model) {
     if (!(area > 0)) continue;
 
     for (int y = int(std::min({a[1], b[1], c[1]})); y <= int(std::max({a[1], b[1], c[1]})); y++) {
-      for (int x = int(std::min({a[0], b[0], c[0]})); x <= int(std::max({a[0], b[0], c[0]})); x++) {
+      for (auto [x, last] = columns(a, b, c, y); x <= last; x++) {
         Vec3 p = {x + 0.5, y + 0.5, 0};
         Vec3 weights = {twice_area(p, b, c) / area, twice_area(a, p, c) / area, twice_area(a, b, p) / area};
         double nearness = weights[0] * a[2] + weights[1] * b[2] + weights[2] * c[2];
-        if (std::ranges::min(weights) < -1e-5 || nearness <= nearest.at(y * side + x)) continue;
+        if (std::ranges::min(weights) < least_weight || nearness <= nearest.at(y * side + x)) continue;
 
         Vec3 normal = {};
         for (int corner = 0; corner < 3; corner++) {

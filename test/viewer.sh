@@ -7,6 +7,7 @@ trap 'rm -rf "$work"' EXIT
 
 stet build --lib c creases.stet -o "$work/c"
 c++ -std=c++20 -O2 -Wall -Wextra -Werror -I"$work/c" hosts/cpp/viewer.cpp "$work/c/libcreases.a" -pthread -o "$work/viewer"
+cp README.md "$work"
 cd "$work"
 
 status=0
@@ -391,5 +392,18 @@ scatter 200000 0.0001 >model.obj
 expect_in_time "thin triangles" 10 "600000 vertices became 600000" 767366696
 scatter 200000 0.0000001 >model.obj
 expect_in_time "triangles as thin as rounding" 10 "600000 vertices became 600000" 3774887032
+
+# Expects each crease angle in README.md's calls to light model.obj as 30 degrees does.
+expect_good_advice() {
+  ./viewer model.obj 30 expected.pgm --groups >/dev/null
+  angles=$(sed -n 's/.*{indices, 6}, \([0-9.]*\).*/\1/p' README.md)
+  test "$(lines "$angles" | wc -l)" = "$(grep -c '= creases_shade' README.md)" || fail "each call's angle is found"
+  for angle in $angles; do
+    ./viewer model.obj "$angle" actual.pgm --groups >/dev/null && cmp -s expected.pgm actual.pgm || fail "$1 at $angle"
+  done
+}
+
+shape "0 0 0,1 0 0,0 1 0,0 0 0,1 0 0,0 1 0" "1 3 2" "4 5 6" >model.obj
+expect_good_advice "the back of a two-sided sheet"
 
 exit $status

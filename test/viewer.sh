@@ -406,4 +406,20 @@ expect_good_advice() {
 shape "0 0 0,1 0 0,0 1 0,0 0 0,1 0 0,0 1 0" "1 3 2" "4 5 6" >model.obj
 expect_good_advice "the back of a two-sided sheet"
 
+# As floats, the sine of pi is a little below 0, so the upper pole is a tiny ring of needles that face inward.
+for bands in 16 64; do
+  awk -v bands=$bands 'BEGIN {
+    step = atan2(0, -1) / bands
+    for (j = 0; j <= bands; j++) {
+      for (i = 0; i < 2 * bands; i++) {
+        radius = j < bands ? sin(j * step) : -8.742278e-8
+        printf "v %.9g %.9g %.9g\n", radius * cos(i * step), -cos(j * step), -radius * sin(i * step)
+        a = 2 * bands * j + i + 1; b = 2 * bands * j + (i + 1) % (2 * bands) + 1
+        if (j < bands) print "f", a, b, b + 2 * bands "\nf", a, b + 2 * bands, a + 2 * bands
+      }
+    }
+  }' >model.obj
+  expect_good_advice "the pole of a sphere with $bands bands"
+done
+
 exit $status

@@ -74,10 +74,15 @@ To let a model's own groups say where its creases are, make this call in place o
   uint32_t values[2] = {1, 2};  // One for each triangle, in order.
   creases_SmoothingGroups groups = {.kind = creases_SmoothingGroups_numbers, .numbers = {values, 2}};
   creases_IntOrProblem result = creases_shade_with_groups(
-      {reinterpret_cast<uint8_t *>(vertices), sizeof vertices}, 4, &layout, {indices, 6}, 180, &groups);
+      {reinterpret_cast<uint8_t *>(vertices), sizeof vertices}, 4, &layout, {indices, 6}, 170, &groups);
 ```
-- An edge is smooth only if the crease angle allows it and its faces share a group. So at 180 degrees,
-  the groups alone decide.
+- An edge is smooth only if the crease angle allows it and its faces share a group. So at 170 degrees,
+  the groups decide every edge but those that fold almost straight back.
+- Use 170 and not 180, which smooths those too. That lights a two-sided sheet's back as its front, and
+  turns the normals inward at a sphere's pole that rounding has opened into a tiny ring. Both are
+  avoided at 170, unless the sphere has only a few bands.
+- Two limits remain, with groups or without. A needle bends its neighbors even if it's only as wide as
+  rounding. And two-sided sheets that meet in a T are mislit from 90 degrees up.
 - With *numbers,* as in OBJ files, two faces share a group if their values are equal and not 0.
 - With *masks,* as in 3DS and FBX files, they share one if some bit is set in both. For those, write
   `{.kind = creases_SmoothingGroups_masks, .masks = {values, 2}}`. Always set the kind, since leaving
@@ -99,6 +104,8 @@ To let a model's own groups say where its creases are, make this call in place o
   any entry of a longer list.
 - If a copy would be vertex 65536 or later, the call is refused with `creases_Problem_too_large_for_u16`,
   whatever the room. Shade that mesh with 32-bit indices, or in parts.
+- Each part needs vertices of its own, since a later call overwrites the normal and the tangent of any
+  that it shares. Nothing is smoothed between parts.
 - 65535 is an ordinary index, and a copy may get it. So draw with primitive restart off.
 - The call widens the indices in its scratch memory, which takes 12 more bytes a triangle.
 

@@ -1,10 +1,7 @@
 # Notes
 
 ## Open questions about the spec
-- What should a call with 16-bit indices do if a copy would be vertex 65536 or later? The ticket asks
-  for the answer that 32-bit indices get, but 16 bits can't hold that index, and cutting it short would
-  break rule 1. For now it's refused with a reason of its own, `too_large_for_u16`. That's so even if
-  the buffer is short, where 32-bit indices are asked for room, since no room would be enough (rule 3).
+None.
 
 ## Rules that must always hold
 1. My model keeps its shape. Every triangle keeps its order and its exact corner positions, and each
@@ -52,6 +49,8 @@
 - A list without exactly one value for each triangle is refused, even if it's empty. Every other reason
   comes before that one, apart from copies that 16 bits can't number, and then lack of room, which
   comes last.
+- A call with 16-bit indices is refused with `too_large_for_u16` if a copy would be vertex 65536 or
+  later. That's so even if the buffer is short, since no room would be enough. A copy may get index 65535.
 - 16-bit indices only limit the numbers of copies. A buffer with more than 65536 vertices in use is
   shaded if it needs no copy.
 - If more than two faces share an edge, each pair is judged by itself, so both sides of a two-sided

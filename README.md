@@ -209,5 +209,7 @@ meshes in random layouts, with numbers, with masks and with no list.
 - That the entries around a C++ caller's 16-bit indices aren't touched.
 - Calls from C++, including from several threads, with too little memory, and on a million triangles.
   [test/hosts.sh](test/hosts.sh) runs those.
-- The viewer, whose pictures, words and exit codes [test/viewer.sh](test/viewer.sh) compares.
-  [outlines.cpp](hosts/cpp/outlines.cpp) checks how it cuts random faces.
+- The advice on crease angles and on shading in parts, in [advice.tests](advice.tests).
+- The viewer, whose pictures, words, exit codes and times [test/viewer.sh](test/viewer.sh) checks. That
+  includes leaving the model's file alone. [outlines.cpp](hosts/cpp/outlines.cpp) checks how it
+  cuts random faces.

@@ -2,7 +2,7 @@
 
 import vectors { Vec3, vec3 }
 import ./creases { shade }
-import ./shaded { is_close, shaded, shaded_with }
+import ./shaded { is_close, shaded }
 import ./src/layout { load_vec3 }
 import ./src/samples { Model, stride, untextured }
 
@@ -38,7 +38,7 @@ test "a two-sided sheet in one group has its own back at 170 degrees, and not at
   (degrees, back) = each((F32(170), -1.0), (F32(180), 1.0))
   side: List<[F32; 3]> = [[0, 0, 0], [1, 0, 0], [0, 1, 0]]
   model = model_of(side + side, [0, 1, 2, 3, 5, 4])
-  actual = shaded_with(model, degrees, :numbers([1, 1]), untextured)
+  actual = shaded(model, degrees, untextured, :numbers([1, 1]))
   expect actual.indices == model.indices
   for corner in 0..6 {
     expect actual.normal(corner) == vec3(0, 0, if corner < 3 { 1.0 } else { back })

@@ -1,5 +1,5 @@
 import vectors { Vec3, vec3 }
-import ./shaded { Shaded, is_close, shaded }
+import ./shaded { Buffers, is_close, shaded }
 import ./src/samples {
   Model, column, cube, cube_normals, mirrored_tiles, square, stride, textured, untextured,
 }
@@ -150,7 +150,7 @@ test "a mirrored seam doesn't show in the normals" {
 
 test "without a texture, seams need no copies and tangents aren't written" {
   tiles = shaded(mirrored_tiles(bulge: 0), 30, untextured)
-  expect tiles.vertex_count == 9 and Shaded { ..tiles, layout: textured }.handedness(0).is_nan()
+  expect tiles.vertex_count == 9 and Buffers { ..tiles, layout: textured }.handedness(0).is_nan()
 }
 
 test "a face with no area in the texture borrows its neighbor's tangent" {

@@ -1,18 +1,18 @@
 // Small models with smoothing groups, whose answers were worked out by hand.
 
 import vectors { Vec3, vec3 }
-import ./creases { Layout, SmoothingGroups, shade_with_groups }
-import ./shaded { each_kind, is_close, shaded_with }
+import ./creases { Layout, SmoothingGroups }
+import ./shaded { Buffers, each_kind, is_close, shaded }
 import ./src/samples { Model, cube_corner, ridge_normal, roof, roof_normals, untextured }
 
 fn expect_joined(degrees: F32, groups: SmoothingGroups) {
-  actual = shaded_with(roof(), degrees, groups, untextured)
+  actual = shaded(roof(), degrees, untextured, groups)
   expect actual.vertex_count == 4 and actual.indices == roof().indices
   for corner in 0..2 { expect is_close(actual.normal(corner), ridge_normal) }
 }
 
 fn expect_split(degrees: F32, groups: SmoothingGroups) {
-  actual = shaded_with(roof(), degrees, groups, untextured)
+  actual = shaded(roof(), degrees, untextured, groups)
   expect actual.vertex_count == 6 and actual.indices == [0, 1, 2, 4, 5, 3]
   for corner in 0..6 {
     expect is_close(actual.normal(corner), roof_normals[corner / 3])
@@ -40,7 +40,7 @@ test "faces in one plane are joined if both are flat, and not if just one is" {
   var model = roof()
   model.vertices[3] = [0, -1, 0, 0, 1]
   values: [u32; 2] = each([0, 0], [0, 1], [1, 0], [1, 2])
-  actual = shaded_with(model, 30, each_kind(values), untextured)
+  actual = shaded(model, 30, untextured, each_kind(values))
   if values == [0, 0] {
     expect actual.vertex_count == 4 and actual.indices == model.indices
   } else {
@@ -54,16 +54,16 @@ test "flat faces stay joined up to 0.01 degrees" {
   (degrees, count) = each((0.0099, 4), (0.0101, 6))
   var model = roof()
   model.vertices[3] = [0, -1, F32(degrees.to_radians().tan()), 0, 1]
-  expect shaded_with(model, 30, each_kind([0, 0]), untextured).vertex_count == count
+  expect shaded(model, 30, untextured, each_kind([0, 0])).vertex_count == count
 }
 
 test "faces with different numbers are apart all around a point" {
-  actual = shaded_with(cube_corner(), 180, :numbers([1, 3, 2]), untextured)
+  actual = shaded(cube_corner(), 180, untextured, :numbers([1, 3, 2]))
   expect actual.vertex_count == 9 and actual.indices == [0, 2, 1, 4, 5, 3, 6, 7, 8]
 }
 
 test "faces that share no group are still joined at a point by way of another" {
-  actual = shaded_with(cube_corner(), 180, :masks([1, 3, 2]), untextured)
+  actual = shaded(cube_corner(), 180, untextured, :masks([1, 3, 2]))
   expect actual.vertex_count == 5 and actual.indices == [0, 2, 1, 0, 1, 3, 0, 3, 4]
   normals: List<Vec3<F64>> = [
     vec3(-0.57735, -0.57735, -0.57735),
@@ -77,7 +77,7 @@ test "faces that share no group are still joined at a point by way of another" {
 
 test "a mirrored seam shares its normal only within a group" {
   second = each(u32(5), 6)
-  actual = shaded_with(roof(), 30, :numbers([5, second]))
+  actual = shaded(roof(), 30, groups: :numbers([5, second]))
   expect actual.vertex_count == 6 and actual.indices == [0, 1, 2, 4, 5, 3]
   for corner in 0..6 {
     is_shared = second == 5 and corner % 3 < 2
@@ -93,10 +93,10 @@ test "each pair of four faces on an edge is judged by itself" {
   model.vertices.extend([[0, -1, 0, 0, 0], [0, 0.96, 0.28, 0, 0]])
   model.indices.extend([1, 0, 4, 0, 1, 5])
   groups: SmoothingGroups = each(:numbers([1, 1, 2, 2]), :masks([1, 5, 2, 2]))
-  actual = shaded_with(model, 30, groups, untextured)
+  actual = shaded(model, 30, untextured, groups)
   expect actual.vertex_count == 8 and actual.indices == [0, 1, 2, 1, 0, 3, 6, 7, 4, 7, 6, 5]
   for corner in [0, 1, 6, 7] { expect is_close(actual.normal(corner), ridge_normal) }
-  expect actual.again(30, groups) == actual
+  expect actual.shaded(30, groups) == actual
 }
 
 test "faces with one bit don't come between a pair with another, whichever bits they are" {
@@ -109,61 +109,39 @@ test "faces with one bit don't come between a pair with another, whichever bits 
     outer = u32(1) << bit
     for shift in 1..32 {
       inner = outer.rotate_left(shift)
-      actual =
-        shaded_with(model, 30, :masks([outer, outer, inner, inner, inner, inner]), untextured)
+      actual = shaded(model, 30, untextured, :masks([outer, outer, inner, inner, inner, inner]))
       expect actual.indices == [0, 1, 2, 1, 0, 3, 7, 8, 4, 8, 7, 5, 9, 10, 6, 11, 12, 13]
     }
   }
 }
 
 test "the copies that groups call for count toward the capacity" {
-  var bytes = roof().bytes(spare: 1), indices = roof().indices
-  groups: SmoothingGroups = :numbers([1, 2])
-  expect shade_with_groups(
-    edit bytes,
-    4,
-    untextured,
-    edit indices,
-    30,
-    groups,
-  ) fails :needs_capacity(6)
-  expect bytes == roof().bytes(spare: 1) and indices == roof().indices
+  before = Buffers.of(roof(), spare: 1, layout: untextured)
+  expect before.shaded(30, :numbers([1, 2])) fails :needs_capacity(6)
 }
 
 test "a list of the wrong length is refused whatever the room, unless the angle is bad too" {
-  before = roof().bytes(spare: each(0, 1, 6))
+  before = Buffers.of(roof(), spare: each(0, 1, 6), layout: untextured)
   values: [u32; 3] = [1, 2, 3]
   groups: SmoothingGroups = each_kind(values[..each(0, 1, 3)])
-  var bytes = copy before, indices = roof().indices
-  expect shade_with_groups(
-    edit bytes,
-    4,
-    untextured,
-    edit indices,
-    30,
-    groups,
-  ) fails :bad_group_count
-  expect shade_with_groups(
-    edit bytes,
-    4,
-    untextured,
-    edit indices,
-    181,
-    groups,
-  ) fails :bad_crease_angle
-  expect bytes == before and indices == roof().indices
+  expect before.shaded(30, groups) fails :bad_group_count
+  expect before.shaded(181, groups) fails :bad_crease_angle
 }
 
 test "a broken model's own reason comes before its list's" {
   groups: SmoothingGroups = each_kind([])
   var model = roof()
   model.vertices[3][0] = F32.nan()
-  expect shaded_with(model, 30, groups) fails :not_finite(3)
-  expect shaded_with(Model { ..roof(), indices: [0, 1, 4] }, 30, groups) fails :bad_index(2)
-  expect shaded_with(Model { ..roof(), indices: [0, 1, 2, 3] }, 30, groups) fails :partial_triangle
-  expect shaded_with(roof(), 30, groups, Layout { ..untextured, normal: 0 }) fails :bad_layout
+  expect shaded(model, 30, groups: groups) fails :not_finite(3)
+  expect shaded(Model { ..roof(), indices: [0, 1, 4] }, 30, groups: groups) fails :bad_index(2)
+  expect shaded(
+    Model { ..roof(), indices: [0, 1, 2, 3] },
+    30,
+    groups: groups,
+  ) fails :partial_triangle
+  expect shaded(roof(), 30, Layout { ..untextured, normal: 0 }, groups) fails :bad_layout
 }
 
 test "an empty list suits a mesh with no triangles" {
-  expect shaded_with(Model { ..roof(), indices: [] }, 30, each_kind([])).vertex_count == 4
+  expect shaded(Model { ..roof(), indices: [] }, 30, groups: each_kind([])).vertex_count == 4
 }

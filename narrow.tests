@@ -1,25 +1,25 @@
 // Calls with 16-bit indices, whose answers were worked out by hand.
 
 import vectors { vec3 }
-import ./creases { SmoothingGroups, shade_u16 }
-import ./shaded { each_kind, is_close, shaded_u16, unshaded }
+import ./creases { Layout, SmoothingGroups, shade_u16 }
+import ./shaded { Buffers, each_kind, is_close }
 import ./src/samples { Model, cube_corner, ridge_normal, roof, roof_normals, textured, untextured }
 
 fn expect_joined(degrees: F32, groups: SmoothingGroups) {
-  actual = shaded_u16(unshaded(roof(), spare: 2), degrees, groups)
+  actual = Buffers.of(roof(), spare: 2, layout: untextured).shaded(degrees, groups, :bits16)
   expect actual.vertex_count == 4 and actual.indices == roof().indices
   for corner in 0..2 { expect is_close(actual.normal(corner), ridge_normal) }
-  expect shaded_u16(actual, degrees, groups) == actual
+  expect actual.shaded(degrees, groups, :bits16) == actual
 }
 
 fn expect_split(degrees: F32, groups: SmoothingGroups) {
-  actual = shaded_u16(unshaded(roof(), spare: 2), degrees, groups)
+  actual = Buffers.of(roof(), spare: 2, layout: untextured).shaded(degrees, groups, :bits16)
   expect actual.vertex_count == 6 and actual.indices == [0, 1, 2, 4, 5, 3]
   for corner in 0..6 {
     expect is_close(actual.normal(corner), roof_normals[corner / 3])
   }
 
-  expect shaded_u16(actual, degrees, groups) == actual
+  expect actual.shaded(degrees, groups, :bits16) == actual
 }
 
 test "the angle decides whether a roof is split" {
@@ -34,7 +34,7 @@ test "smoothing groups have their say, and are still 32 bits wide" {
 }
 
 test "a mirrored seam gets its own tangents, and shares its normal" {
-  actual = shaded_u16(unshaded(roof(), spare: 2, layout: textured), 30)
+  actual = Buffers.of(roof(), spare: 2).shaded(30, width: :bits16)
   expect actual.vertex_count == 6 and actual.indices == [0, 1, 2, 4, 5, 3]
   for corner in [0, 1, 3, 4] { expect is_close(actual.normal(corner), ridge_normal) }
   for corner in 0..6 {
@@ -51,23 +51,24 @@ test "the indices may be part of a longer list" {
 }
 
 test "if the copies won't fit, the exact capacity is reported" {
-  expect shaded_u16(unshaded(roof(), spare: 1), 10) fails :needs_capacity(6)
+  before = Buffers.of(roof(), spare: 1, layout: untextured)
+  expect before.shaded(10, width: :bits16) fails :needs_capacity(6)
 }
 
 test "a broken model is refused, and a bad index's position counts indices" {
-  var before = unshaded(roof(), spare: 2)
-  expect shaded_u16(before, 10, each_kind([1])) fails :bad_group_count
+  var before = Buffers.of(roof(), spare: 2, layout: untextured)
+  expect before.shaded(10, each_kind([1]), :bits16) fails :bad_group_count
 
   before.indices[5] = each(u32(4), 40000, 65535)
-  expect shaded_u16(before, 10) fails :bad_index(5)
+  expect before.shaded(10, width: :bits16) fails :bad_index(5)
 
   before.indices.truncate(5)
-  expect shaded_u16(before, 10) fails :partial_triangle
+  expect before.shaded(10, width: :bits16) fails :partial_triangle
 }
 
 test "vertices with no indices are left as they are" {
-  before = unshaded(Model { ..roof(), indices: [] }, spare: 0)
-  expect shaded_u16(before, 30) == before
+  before = Buffers.of(Model { ..roof(), indices: [] }, spare: 0, layout: untextured)
+  expect before.shaded(30, width: :bits16) == before
 }
 
 test "a floor in two groups is split along their border" {
@@ -83,51 +84,50 @@ test "a floor in two groups is split along their border" {
     }
   }
 
-  before = unshaded(floor, spare: 201)
-  whole = shaded_u16(before, 30)
+  before = Buffers.of(floor, spare: 201, layout: untextured)
+  whole = before.shaded(30, width: :bits16)
   expect whole.vertex_count == 40401 and whole.indices == floor.indices
 
-  halved = shaded_u16(before, 30, :numbers(values))
-  expect halved.vertex_count == 40602 and halved == before.again(30, :numbers(values))
+  halved = before.shaded(30, :numbers(values), :bits16)
+  expect halved.vertex_count == 40602 and halved == before.shaded(30, :numbers(values))
   for corner in 0..floor.indices.size {
     expect whole.normal(corner) == vec3(0, 0, 1) and halved.normal(corner) == vec3(0, 0, 1)
   }
 }
 
 // The roof, and then vertices that aren't used, up to this many in all.
-fn padded_roof(count: Size) -> Model {
+fn padded_roof(count: Size, spare: Size, layout: Layout = untextured) -> Buffers {
   var model = roof()
   model.vertices.grow_to(count, model.vertices[3])
-  model
+  Buffers.of(model, spare, layout)
 }
 
 test "a copy may be vertex 65535" {
-  model = padded_roof(65534)
-  expect shaded_u16(unshaded(model, spare: 1), 10) fails :needs_capacity(65536)
+  expect padded_roof(65534, spare: 1).shaded(10, width: :bits16) fails :needs_capacity(65536)
 
-  before = unshaded(model, spare: 2)
-  actual = shaded_u16(before, 10)
-  expect actual.indices == [0, 1, 2, 65534, 65535, 3] and actual == before.again(10, :no_list)
+  before = padded_roof(65534, spare: 2)
+  actual = before.shaded(10, width: :bits16)
+  expect actual.indices == [0, 1, 2, 65534, 65535, 3] and actual == before.shaded(10)
 }
 
 test "a copy after vertex 65535 is refused whatever the room, and whatever it's for" {
-  model = padded_roof(each(65535, 65536, 70000))
+  count = each(65535, 65536, 70000)
   spare = each(0, 2)
-  expect shaded_u16(unshaded(model, spare), 10) fails :too_large_for_u16
-  expect shaded_u16(unshaded(model, spare), 30, :numbers([1, 2])) fails :too_large_for_u16
-  expect shaded_u16(unshaded(model, spare, textured), 30) fails :too_large_for_u16
+  expect padded_roof(count, spare).shaded(10, width: :bits16) fails :too_large_for_u16
+  expect padded_roof(count, spare).shaded(30, :numbers([1, 2]), :bits16) fails :too_large_for_u16
+  expect padded_roof(count, spare, textured).shaded(30, width: :bits16) fails :too_large_for_u16
 }
 
 test "a mesh that needs no copy may use vertex 65535, and have any number after it" {
-  var before = unshaded(padded_roof(each(65536, 65537, 70000)), spare: 0)
+  var before = padded_roof(each(65536, 65537, 70000), spare: 0)
   before.indices[5] = 65535
-  expect shaded_u16(before, 30) == before.again(30, :no_list)
+  expect before.shaded(30, width: :bits16) == before.shaded(30)
 }
 
 test "a broken model's own reason comes before its copies are found to be too many" {
-  var model = padded_roof(65536)
-  expect shaded_u16(unshaded(model, spare: 2), 10, :numbers([1])) fails :bad_group_count
+  var before = padded_roof(65536, spare: 2)
+  expect before.shaded(10, :numbers([1]), :bits16) fails :bad_group_count
 
-  model.vertices[2][0] = F32.nan()
-  expect shaded_u16(unshaded(model, spare: 2), 10) fails :not_finite(2)
+  before.bytes.chunk(2, untextured.stride).store_le32(untextured.position, F32.nan().bits())
+  expect before.shaded(10, width: :bits16) fails :not_finite(2)
 }

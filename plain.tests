@@ -6,7 +6,7 @@ import math { tau }
 import random
 import vectors { Vec2, Vec3, vec2, vec3 }
 import ./creases { Layout, SmoothingGroups, TextureLayout, shade }
-import ./shaded { Shaded, each_kind, is_close, shaded, shaded_u16, shaded_with, unshaded }
+import ./shaded { Buffers, each_kind, is_close, shaded }
 import ./src/samples { Model, any_layout, square, textured, untextured }
 
 // A triangle as seen from one of its corners, which is first in each array. Its handedness is 0 if
@@ -297,7 +297,7 @@ test "they agree on a pile of one triangle's fronts and backs" (seed: u64) {
   expect_agreement(model, 180, each(textured, untextured), groups)
 
   // Every smooth edge is a mirrored seam, so no two triangles share a vertex.
-  expect shaded_with(model, 180, groups).vertex_count == 4 + 3 * 11
+  expect shaded(model, 180, groups: groups).vertex_count == 4 + 3 * 11
 }
 
 test "they agree if the texture coordinates are the position's own x and y" (
@@ -336,7 +336,7 @@ fn expect_agreement(
   groups: SmoothingGroups = :no_list,
 ) {
   corners = corners_of(model, groups)
-  actual = shaded_with(model, F32(degrees), groups, layout)
+  actual = shaded(model, F32(degrees), layout, groups)
 
   // Each corner's fan and patch, by the first corner in it.
   var fan_of = List<Int?>.filled(corners.size, none), patch_of = copy fan_of
@@ -409,7 +409,7 @@ test "faces in other groups don't come between a smooth pair" (seed: u64, degree
 
 fn expect_sharing(model: Model, degrees: Degrees, groups: SmoothingGroups = :no_list) {
   corners = corners_of(model, groups)
-  actual = shaded_with(model, F32(degrees), groups)
+  actual = shaded(model, F32(degrees), groups: groups)
   for i, a in corners {
     for j, b in corners {
       if is_smooth(a, b, F64(degrees)) { expect actual.normal(i) == actual.normal(j) }
@@ -551,8 +551,8 @@ test "nor does shading a second time with the same groups" (seed: u64, degrees: 
   model = each(tangle(seed), book(seed))
   values = any_values(model, seed)
   groups = each_kind(values)
-  once = shaded_with(model, F32(degrees), groups)
-  expect once.again(F32(degrees), groups) == once
+  once = shaded(model, F32(degrees), groups: groups)
+  expect once.shaded(F32(degrees), groups) == once
 }
 
 test "one value for every triangle is exactly like no list, unless it's 0" (
@@ -563,7 +563,7 @@ test "one value for every triangle is exactly like no list, unless it's 0" (
   model = each(tangle(seed), book(seed), splintered(seed, miss: 0.0002), sheaf(seed, digits: 37))
   values = List.filled(model.indices.size / 3, u32(value))
   layout = any_layout(~seed)
-  expect shaded_with(model, F32(degrees), each_kind(values), layout)
+  expect shaded(model, F32(degrees), layout, each_kind(values))
     == shaded(model, F32(degrees), layout)
 }
 
@@ -575,16 +575,16 @@ test "the value of a triangle with no area changes nothing" (seed: u64, degrees:
     if corner.has_area() { others[number / 3] = values[number / 3] }
   }
 
-  expect shaded_with(model, F32(degrees), :numbers(others))
-    == shaded_with(model, F32(degrees), :numbers(values))
-  expect shaded_with(model, F32(degrees), :masks(others))
-    == shaded_with(model, F32(degrees), :masks(values))
+  expect shaded(model, F32(degrees), groups: :numbers(others))
+    == shaded(model, F32(degrees), groups: :numbers(values))
+  expect shaded(model, F32(degrees), groups: :masks(others))
+    == shaded(model, F32(degrees), groups: :masks(values))
 }
 
 test "16-bit indices get the answer that 32-bit ones do" (seed: u64, degrees: Degrees) {
   model = each(tangle(seed), book(seed), splintered(seed, miss: 0.0002))
   values = any_values(model, seed)
-  before = unshaded(model, spare: each(0, 5, model.indices.size), layout: any_layout(~seed))
+  before = Buffers.of(model, spare: each(0, 5, model.indices.size), layout: any_layout(~seed))
   expect_same_answer(before, F32(degrees), each(:no_list, :numbers(values), :masks(values)))
 }
 
@@ -595,15 +595,15 @@ test "they get the same reason, however many things are wrong" (seed: u64) {
   if rng.below(4) == 0 { model.scatter([0, 1, u32(rng.below(65536))], edit rng) }
   if rng.below(4) == 0 { model.indices.push(0) }
 
-  var before = unshaded(model, spare: rng.below(20), layout: textured)
+  var before = Buffers.of(model, spare: rng.below(20))
   if rng.below(4) == 0 { before.vertex_count += 20 }
   if rng.below(4) == 0 { before.layout.stride = u32(rng.below(48)) }
   expect_same_answer(before, if rng.below(4) == 0 { 181 } else { 30 }, each_kind(values))
 }
 
-fn expect_same_answer(before: Shaded, degrees: F32, groups: SmoothingGroups) {
-  expected = before.again(degrees, groups) catch expected_problem {
-    _ = shaded_u16(before, degrees, groups) catch problem {
+fn expect_same_answer(before: Buffers, degrees: F32, groups: SmoothingGroups) {
+  expected = before.shaded(degrees, groups) catch expected_problem {
+    _ = before.shaded(degrees, groups, :bits16) catch problem {
       expect problem == expected_problem
       return
     }
@@ -611,18 +611,18 @@ fn expect_same_answer(before: Shaded, degrees: F32, groups: SmoothingGroups) {
     panic("only the 32-bit indices were refused")
   }
 
-  expect shaded_u16(before, degrees, groups) == expected
+  expect before.shaded(degrees, groups, :bits16) == expected
 }
 
 test "they're refused just if the answer has an index that they can't hold" {
   var model = book(u64(each(0..8)))
   copies = shaded(model, 30).vertex_count - model.vertices.size
   model.vertices.grow_to(each(65536, 65537) - copies, [0; 5])
-  before = unshaded(model, spare: each(copies / 2, copies), layout: textured)
+  before = Buffers.of(model, spare: each(copies / 2, copies))
   if shaded(model, 30).indices.all(index => index <= 65535) {
     expect_same_answer(before, 30, :no_list)
   } else {
-    expect shaded_u16(before, 30) fails :too_large_for_u16
+    expect before.shaded(30, width: :bits16) fails :too_large_for_u16
   }
 }
 
@@ -662,11 +662,11 @@ test "every corner gets a usable frame, when tiny and huge numbers are mixed" (
 fn expect_usable_frames(model: Model, degrees: Degrees, seed: u64) {
   values = any_values(model, seed)
   expect_usable(shaded(model, F32(degrees)))
-  expect_usable(shaded_with(model, F32(degrees), :numbers(values)))
-  expect_usable(shaded_with(model, F32(degrees), :masks(values)))
+  expect_usable(shaded(model, F32(degrees), groups: :numbers(values)))
+  expect_usable(shaded(model, F32(degrees), groups: :masks(values)))
 }
 
-fn expect_usable(actual: Shaded) {
+fn expect_usable(actual: Buffers) {
   for corner in 0..actual.indices.size {
     expect actual.normal(corner).length().is_near(1, 1e-6)
     expect actual.tangent(corner).length().is_near(1, 1e-6)

@@ -45,7 +45,16 @@ bool has_same_vertices(const Model &a, const Model &b) {
 
 bool has_same_bytes(const Model &a, const Model &b) { return a.indices == b.indices && has_same_vertices(a, b); }
 
+std::vector<uint16_t> narrowed(const Model &model) { return {model.indices.begin(), model.indices.end()}; }
+
 bool is_equal(const float *a, const float *b) { return a[0] == b[0] && a[1] == b[1] && a[2] == b[2]; }
+
+template <class Call>
+bool returns_within(size_t memory_limit, Call call) {
+  creases_Heap heap{};
+  heap.limit = memory_limit;
+  return creases_TRY(&heap, call()) == creases_RETURNED;
+}
 
 void a_cube_gets_flat_faces() {
   Model before = cube(), model = before;
@@ -133,11 +142,8 @@ void a_model_that_32_bits_might_not_number_is_refused() {
 
   // 16-bit indices are refused too, without the memory that widening them would take.
   creases_MutableU16Slice narrow = {static_cast<uint16_t *>(indices), count};
-  creases_Heap heap{};
-  heap.limit = 1 << 20;
   result = {};
-  CHECK(creases_TRY(&heap, result = creases_shade_u16({vertex, sizeof vertex}, 1, &vertex_layout, narrow, 30)) ==
-        creases_RETURNED);
+  CHECK(returns_within(1 << 20, [&] { result = creases_shade_u16({vertex, sizeof vertex}, 1, &vertex_layout, narrow, 30); }));
   CHECK(result.kind == creases_IntOrProblem_failed && result.failed.kind == creases_Problem_too_large);
   munmap(indices, size);
 }
@@ -165,24 +171,38 @@ void packed_vertices_need_no_alignment() {
   }
 }
 
-bool shades_within(size_t memory_limit, Model &model, std::optional<creases_SmoothingGroups> groups) {
-  creases_Heap heap{};
-  heap.limit = memory_limit;
-  return creases_TRY(&heap, try_shade(model, 8, 30, groups)) == creases_RETURNED;
-}
-
 // Raises the limit until the call has enough, so that it runs out at one allocation after another.
-void running_out_of_memory_changes_nothing(std::optional<creases_SmoothingGroups> groups = {}) {
-  Model before = cube();
-  before.vertices.resize(24);
-  Model model = before;
+// Its buffers have to be untouched each time that it does.
+template <class Call, class Test>
+void starve_until_it_returns(Call call, Test are_untouched) {
   size_t limit = 1;
-  for (; !shades_within(limit, model, groups); limit += 16) {
-    CHECK(has_same_bytes(model, before));
+  for (; !returns_within(limit, call); limit += 16) {
+    CHECK(are_untouched());
     CHECK(limit < 1 << 20);
   }
 
   CHECK(limit > 1);
+}
+
+void running_out_of_memory_changes_nothing(std::optional<creases_SmoothingGroups> groups = {}) {
+  Model before = cube();
+  before.vertices.resize(24);
+  Model model = before;
+  starve_until_it_returns([&] { try_shade(model, 8, 30, groups); }, [&] { return has_same_bytes(model, before); });
+}
+
+void running_out_of_memory_changes_nothing_with_u16_indices() {
+  creases_SmoothingGroups groups = as_masks(band);
+  Model before = cube(), expected = cube();
+  shade(expected, 180, groups);
+  before.vertices.resize(16);
+
+  Model model = before;
+  std::vector<uint16_t> indices = narrowed(model);
+  starve_until_it_returns(
+      [&] { creases_shade_u16_with_groups(bytes_of(model), 8, &vertex_layout, {indices.data(), 36}, 180, &groups); },
+      [&] { return indices == narrowed(before) && has_same_vertices(model, before); });
+  CHECK(indices == narrowed(expected) && has_same_vertices(model, expected));
 }
 
 void threads_can_shade_their_own_models_at_once(std::optional<creases_SmoothingGroups> groups = {}) {
@@ -199,8 +219,6 @@ void threads_can_shade_their_own_models_at_once(std::optional<creases_SmoothingG
     });
   }
 }
-
-std::vector<uint16_t> narrowed(const Model &model) { return {model.indices.begin(), model.indices.end()}; }
 
 // An odd entry is aligned to only two bytes.
 void u16_indices_may_start_at_any_entry_of_a_list() {
@@ -219,30 +237,6 @@ void u16_indices_may_start_at_any_entry_of_a_list() {
   }
 }
 
-void running_out_of_memory_changes_nothing_with_u16_indices() {
-  creases_SmoothingGroups groups = as_masks(band);
-  Model before = cube(), expected = cube();
-  shade(expected, 180, groups);
-  before.vertices.resize(16);
-
-  Model model = before;
-  std::vector<uint16_t> indices = narrowed(model);
-  auto has_enough = [&](size_t memory_limit) {
-    creases_Heap heap{};
-    heap.limit = memory_limit;
-    return creases_TRY(&heap, creases_shade_u16_with_groups(bytes_of(model), 8, &vertex_layout, {indices.data(), 36},
-                                                            180, &groups)) == creases_RETURNED;
-  };
-
-  size_t limit = 1;
-  for (; !has_enough(limit); limit += 16) {
-    CHECK(indices == narrowed(before) && has_same_vertices(model, before));
-    CHECK(limit < 1 << 20);
-  }
-
-  CHECK(limit > 1 && indices == narrowed(expected) && has_same_vertices(model, expected));
-}
-
 }  // namespace
 
 int main() {
@@ -257,9 +251,9 @@ int main() {
   packed_vertices_need_no_alignment();
   running_out_of_memory_changes_nothing();
   running_out_of_memory_changes_nothing(as_numbers(band));
+  running_out_of_memory_changes_nothing_with_u16_indices();
   threads_can_shade_their_own_models_at_once();
   threads_can_shade_their_own_models_at_once(as_masks(band));
   u16_indices_may_start_at_any_entry_of_a_list();
-  running_out_of_memory_changes_nothing_with_u16_indices();
   std::puts("The C++ tests passed.");
 }

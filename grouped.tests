@@ -2,22 +2,9 @@
 
 import vectors { Vec3, vec3 }
 import ./creases { Layout, SmoothingGroups }
+import ./ridge { expect_joined, expect_split }
 import ./shaded { Buffers, each_kind, is_close, shaded }
 import ./src/samples { Model, cube_corner, ridge_normal, roof, roof_normals, untextured }
-
-fn expect_joined(degrees: F32, groups: SmoothingGroups) {
-  actual = shaded(roof(), degrees, untextured, groups)
-  expect actual.vertex_count == 4 and actual.indices == roof().indices
-  for corner in 0..2 { expect is_close(actual.normal(corner), ridge_normal) }
-}
-
-fn expect_split(degrees: F32, groups: SmoothingGroups) {
-  actual = shaded(roof(), degrees, untextured, groups)
-  expect actual.vertex_count == 6 and actual.indices == [0, 1, 2, 4, 5, 3]
-  for corner in 0..6 {
-    expect is_close(actual.normal(corner), roof_normals[corner / 3])
-  }
-}
 
 test "an edge is smooth only if its faces have the same number and the angle allows it" {
   expect_joined(30, :numbers([5, 5]))

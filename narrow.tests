@@ -1,36 +1,20 @@
 // Calls with 16-bit indices, whose answers were worked out by hand.
 
 import vectors { vec3 }
-import ./creases { Layout, SmoothingGroups, shade_u16 }
+import ./creases { Layout, shade_u16 }
+import ./ridge { expect_joined, expect_split }
 import ./shaded { Buffers, each_kind, is_close }
-import ./src/samples { Model, cube_corner, ridge_normal, roof, roof_normals, textured, untextured }
-
-fn expect_joined(degrees: F32, groups: SmoothingGroups) {
-  actual = Buffers.of(roof(), spare: 2, layout: untextured).shaded(degrees, groups, :bits16)
-  expect actual.vertex_count == 4 and actual.indices == roof().indices
-  for corner in 0..2 { expect is_close(actual.normal(corner), ridge_normal) }
-  expect actual.shaded(degrees, groups, :bits16) == actual
-}
-
-fn expect_split(degrees: F32, groups: SmoothingGroups) {
-  actual = Buffers.of(roof(), spare: 2, layout: untextured).shaded(degrees, groups, :bits16)
-  expect actual.vertex_count == 6 and actual.indices == [0, 1, 2, 4, 5, 3]
-  for corner in 0..6 {
-    expect is_close(actual.normal(corner), roof_normals[corner / 3])
-  }
-
-  expect actual.shaded(degrees, groups, :bits16) == actual
-}
+import ./src/samples { Model, cube_corner, ridge_normal, roof, textured, untextured }
 
 test "the angle decides whether a roof is split" {
-  expect_joined(30, :no_list)
-  expect_split(10, :no_list)
+  expect_joined(30, :no_list, :bits16)
+  expect_split(10, :no_list, :bits16)
 }
 
 test "smoothing groups have their say, and are still 32 bits wide" {
-  expect_split(30, :numbers([1, 3]))
-  expect_joined(30, :masks([1, 3]))
-  expect_joined(30, :masks([65536, 65536]))
+  expect_split(30, :numbers([1, 3]), :bits16)
+  expect_joined(30, :masks([1, 3]), :bits16)
+  expect_joined(30, :masks([65536, 65536]), :bits16)
 }
 
 test "a mirrored seam gets its own tangents, and shares its normal" {

@@ -2,12 +2,12 @@
 // compare the two on tangled meshes.
 
 import big { Integer }
-import math { tau }
 import random
 import vectors { Vec2, Vec3, vec2, vec3 }
 import ./creases { Layout, SmoothingGroups, TextureLayout, shade }
 import ./shaded { Buffers, each_kind, is_close, shaded }
 import ./src/samples { Model, any_layout, square, textured, untextured }
+import ./tangles { Degrees, any_values, book, sheaf, splintered, squeezed, streaked, tangle }
 
 // A triangle as seen from one of its corners, which is first in each array. Its handedness is 0 if
 // it has no area in the texture.
@@ -155,120 +155,6 @@ fn with_copies(indices: [u32], groups: [Int?], edit count: Int) -> List<u32> {
   changed
 }
 
-// Random triangles on a few points of a small grid, so that many share an edge, lie in one plane or
-// have no area. Several vertices may be at one point, with the same texture coordinates or others.
-fn tangle(seed: u64) -> Model {
-  var rng = random.new(seed)
-  places =
-    List.filled_by(3 + rng.below(5), _ => [F32(rng.below(3)), F32(rng.below(3)), F32(rng.below(2))])
-  vertices: List<[F32; 5]> = List.filled_by(places.size + rng.below(4), number => {
-    [x, y, z] = places[number % places.size]
-    if rng.below(4) == 0 {
-      [x, y, z, F32(rng.below(3)), F32(rng.below(3))]
-    } else {
-      [x, y, z, x, y]
-    }
-  })
-
-  Model { vertices, indices: List.filled_by(3 * rng.below(20), _ => u32(rng.below(vertices.size))) }
-}
-
-// A tangle with points partway along some lines, and a thin triangle at each that has neighbors on
-// all three sides. Each point misses its line by up to `miss`.
-fn splintered(seed: u64, miss: F32) -> Model {
-  var model = tangle(seed), rng = random.new(~seed)
-  count = model.vertices.size
-  for _ in 0..1 + rng.below(3) {
-    [a, b, c, d] = List.filled_by(4, _ => u32(rng.below(count))) else panic("there are four")
-    partway = model.add_between(a, b, F32(1 + rng.below(3)) / 4)
-    model.vertices[partway][rng.below(3)] += miss * F32(rng.below(9)) / 8
-    for corners in [[a, b, partway], [a, partway, c], [partway, b, c], [b, a, d]] {
-      model.scatter(corners, edit rng)
-    }
-  }
-
-  model
-}
-
-// A tangle whose triangles are thin in the texture, with coordinates of very different sizes.
-fn streaked(seed: u64) -> Model {
-  var model = tangle(seed), rng = random.new(~seed)
-  exponents = [0, -50 - rng.below(10), rng.below(270) - 149]
-  slope = F32(rng.below(11) - 5)
-  for edit vertex in model.vertices {
-    [u, v] = List.filled_by(2, _ => F32(rng.below(15) - 7).ldexp(exponents[rng.below(3)]))
-      else panic("there are two")
-
-    // Most are on one line, or as close to it as a float can be.
-    on_line = slope * u
-    (vertex[3], vertex[4]) = (u, [on_line, on_line, on_line.nextafter(v), v][rng.below(4)])
-  }
-
-  model
-}
-
-// A tangle whose texture is squeezed until its triangles' widest angles are around 179.99 degrees.
-fn squeezed(seed: u64) -> Model {
-  var model = tangle(seed), rng = random.new(~seed)
-  for edit vertex in model.vertices {
-    (vertex[3], vertex[4]) = (F32(rng.float()), F32(0.0001 * rng.float()))
-  }
-
-  model.with_texture_turned(seed)
-}
-
-// Two faces with no seam between them, whose tangents' average is only `length` long.
-fn opposed(length: F32) -> Model {
-  Model {
-    vertices: [[0, 0, 0, 0, 0], [0, 1, 0, 0, 1], [length, 1, 0, 1, 0], [-length, 1, 0, -1, 0]],
-    indices: [0, 2, 1, 0, 1, 3],
-  }
-}
-
-// Many triangles on one edge, at random angles and wound either way.
-fn book(seed: u64) -> Model {
-  var rng = random.new(seed)
-  var model = Model { vertices: [[0, 0, 0, 0, 0], [0, 0, 1, 0, 1], [0, 0, 1, 0, 2]], indices: [] }
-  for _ in 0..3 + rng.below(16) {
-    top = u32(1 + rng.below(2))
-    tip = u32(model.vertices.size)
-    model.vertices.push([F32(rng.below(9) - 4), F32(rng.below(9) - 4), 0, F32(rng.below(3) - 1), 0])
-    model.indices.extend(if rng.below(2) == 0 { [0, top, tip] } else { [top, 0, tip] })
-  }
-
-  model
-}
-
-// Many triangles on one short edge that lies any way, with their tips up to 10^`digits` times as
-// far.
-fn sheaf(seed: u64, digits: Int) -> Model {
-  var rng = random.new(seed)
-  var model = Model { vertices: [[0, 0, 0, 0, 0], [0, 0, 1, 0, 1]], indices: [] }
-  for _ in 0..3 + rng.below(30) {
-    turn = tau * rng.float()
-    tip = vec2(turn.cos(), turn.sin()) * 10.0.powi(rng.below(digits + 1))
-    number = u32(model.vertices.size)
-    model.vertices.push([F32(tip.x), F32(tip.y), 0, F32(rng.below(3) - 1), 0])
-    model.scatter(if rng.below(2) == 0 { [0, 1, number] } else { [1, 0, number] }, edit rng)
-  }
-
-  model.turned(seed)
-}
-
-// A value for each triangle. They're drawn from a few, so that neighbors often have the same.
-fn any_values(model: Model, seed: u64) -> List<u32> {
-  var rng = random.new(seed +% 1)
-  choices = List.filled_by(1 + rng.below(6), _ => any_value(edit rng))
-  List.filled_by(model.indices.size / 3, _ => choices[rng.below(choices.size)])
-}
-
-fn any_value(edit rng: random.Rng) -> u32 {
-  (one, other) = (u32(1) << rng.below(32), u32(1) << rng.below(32))
-  few = u32(rng.below(16))
-  [0, few, few.rotate_right(2), one, one | other, ~one, u32(rng.below(1 << 32))][rng.below(7)]
-}
-
-type Degrees = u8 where it <= 180
 type Nonzero = u32 where it > 0
 
 test "normals, tangents and copies agree with the plain version" (seed: u64, degrees: Degrees) {
@@ -314,6 +200,14 @@ test "they agree if the texture coordinates are the position's own x and y" (
 
 test "they agree however thin the triangles are in the texture" (seed: u64, degrees: Degrees) {
   expect_agreement(each(streaked(seed), squeezed(seed)), degrees, textured)
+}
+
+// Two faces with no seam between them, whose tangents' average is only `length` long.
+fn opposed(length: F32) -> Model {
+  Model {
+    vertices: [[0, 0, 0, 0, 0], [0, 1, 0, 0, 1], [length, 1, 0, 1, 0], [-length, 1, 0, -1, 0]],
+    indices: [0, 2, 1, 0, 1, 3],
+  }
 }
 
 test "they agree where two tangents come close to the limit for canceling out" {

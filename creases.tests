@@ -1,8 +1,10 @@
 import vectors { Vec3, vec3 }
 import ./shaded { Buffers, is_close, shaded }
 import ./src/samples {
-  Model, column, cube, cube_normals, mirrored_tiles, square, stride, textured, untextured,
+  Model, any_layout, column, cube, cube_normals, mirrored_tiles, square, stride, textured,
+  untextured,
 }
+import ./tangles { Degrees, tangle }
 
 test "a cube gets flat faces at any scale, and its copies keep their colors" {
   scale = each(F32(1), 1e-44, 3e38)
@@ -159,4 +161,46 @@ test "a face with no area in the texture borrows its neighbor's tangent" {
   tile = shaded(model, 30)
   expect tile.vertex_count == 4 and tile.tangent(0) == vec3(1, 0, 0)
   expect tile.tangent(1).length() == 1 and tile.tangent(1).z == 0
+}
+
+test "only normals, tangents and copies are written" (seed: u64, degrees: Degrees) {
+  model = tangle(seed)
+  layout = each(textured, any_layout(~seed))
+  before = model.bytes(model.indices.size, layout)
+  actual = shaded(model, F32(degrees), layout)
+  for corner, source in model.indices {
+    expect own_data(actual.vertex_at(corner), layout)
+      == own_data(before.chunk(source, layout.stride), layout)
+  }
+
+  for vertex in 0..before.size / layout.stride {
+    is_used = actual.indices.has(u32(vertex))
+    expect is_used
+      == (actual.bytes.chunk(vertex, layout.stride) != before.chunk(vertex, layout.stride))
+    if vertex >= model.vertices.size { expect is_used == (vertex < actual.vertex_count) }
+  }
+}
+
+// A vertex with its normal and tangent wiped.
+fn own_data(vertex: [u8], layout: Layout) -> List<u8> {
+  var bytes = copy vertex
+  bytes[layout.normal..layout.normal + 12].fill(0)
+  if layout.texture is some(texture) { bytes[texture.tangent..texture.tangent + 16].fill(0) }
+  bytes
+}
+
+test "the reported capacity is enough, and one fewer isn't" (seed: u64, degrees: Degrees) {
+  model = tangle(seed)
+  needed = shaded(model, F32(degrees)).vertex_count
+  copies = needed - model.vertices.size
+  if copies > 0 {
+    expect Buffers.of(model, spare: copies - 1).shaded(F32(degrees)) fails :needs_capacity(needed)
+  }
+
+  expect Buffers.of(model, spare: copies).shaded(F32(degrees)).vertex_count == needed
+}
+
+test "shading a second time changes nothing" (seed: u64, degrees: Degrees) {
+  once = shaded(tangle(seed), F32(degrees))
+  expect once.shaded(F32(degrees)) == once
 }

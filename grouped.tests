@@ -1,10 +1,14 @@
-// Small models with smoothing groups, whose answers were worked out by hand.
+// Tests smoothing groups, on small models whose answers were worked out by hand, and then on random
+// meshes.
 
 import vectors { Vec3, vec3 }
 import ./creases { Layout, SmoothingGroups }
 import ./ridge { expect_joined, expect_split }
 import ./shaded { Buffers, each_kind, is_close, shaded }
-import ./src/samples { Model, cube_corner, ridge_normal, roof, roof_normals, untextured }
+import ./src/samples {
+  Model, any_layout, cube_corner, ridge_normal, roof, roof_normals, untextured,
+}
+import ./tangles { Degrees, any_values, book, sheaf, splintered, tangle }
 
 test "an edge is smooth only if its faces have the same number and the angle allows it" {
   expect_joined(30, :numbers([5, 5]))
@@ -131,4 +135,29 @@ test "a broken model's own reason comes before its list's" {
 
 test "an empty list suits a mesh with no triangles" {
   expect shaded(Model { ..roof(), indices: [] }, 30, groups: each_kind([])).vertex_count == 4
+}
+
+test "shading a second time with the same smoothing groups changes nothing" (
+  seed: u64,
+  degrees: Degrees,
+) {
+  model = each(tangle(seed), book(seed))
+  values = any_values(model, seed)
+  groups = each_kind(values)
+  once = shaded(model, F32(degrees), groups: groups)
+  expect once.shaded(F32(degrees), groups) == once
+}
+
+type Nonzero = u32 where it > 0
+
+test "one smoothing group for every triangle is exactly like no list, unless it's 0" (
+  seed: u64,
+  degrees: Degrees,
+  value: Nonzero,
+) {
+  model = each(tangle(seed), book(seed), splintered(seed, miss: 0.0002), sheaf(seed, digits: 37))
+  values = List.filled(model.indices.size / 3, u32(value))
+  layout = any_layout(~seed)
+  expect shaded(model, F32(degrees), layout, each_kind(values))
+    == shaded(model, F32(degrees), layout)
 }

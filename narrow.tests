@@ -1,10 +1,13 @@
-// Calls with 16-bit indices, whose answers were worked out by hand.
+// Tests 16-bit indices, on models whose answers were worked out by hand, and then on random meshes,
+// against 32-bit ones.
 
+import random
 import vectors { vec3 }
-import ./creases { Layout, shade_u16 }
+import ./creases { Layout, SmoothingGroups, shade_u16 }
 import ./ridge { expect_joined, expect_split }
-import ./shaded { Buffers, each_kind, is_close }
-import ./src/samples { Model, cube_corner, ridge_normal, roof, textured, untextured }
+import ./shaded { Buffers, each_kind, is_close, shaded }
+import ./src/samples { Model, any_layout, cube_corner, ridge_normal, roof, textured, untextured }
+import ./tangles { Degrees, any_values, book, splintered, tangle }
 
 test "the angle decides whether a roof is split" {
   expect_joined(30, :no_list, :bits16)
@@ -114,4 +117,51 @@ test "a broken model's own reason comes before its copies are found to be too ma
 
   before.bytes.chunk(2, untextured.stride).store_le32(untextured.position, F32.nan().bits())
   expect before.shaded(10, width: :bits16) fails :not_finite(2)
+}
+
+test "16-bit indices get the answer that 32-bit ones do" (seed: u64, degrees: Degrees) {
+  model = each(tangle(seed), book(seed), splintered(seed, miss: 0.0002))
+  values = any_values(model, seed)
+  before = Buffers.of(model, spare: each(0, 5, model.indices.size), layout: any_layout(~seed))
+  expect_same_answer(before, F32(degrees), each(:no_list, :numbers(values), :masks(values)))
+}
+
+test "both widths of index are refused for the same reason, however many things are wrong" (
+  seed: u64,
+) {
+  var model = tangle(seed), values = any_values(model, seed), rng = random.new(~seed)
+  if rng.below(4) == 0 { values.push(1) }
+  if rng.below(4) == 0 { model.vertices[0][rng.below(5)] = F32.nan() }
+  if rng.below(4) == 0 { model.scatter([0, 1, u32(rng.below(65536))], edit rng) }
+  if rng.below(4) == 0 { model.indices.push(0) }
+
+  var before = Buffers.of(model, spare: rng.below(20))
+  if rng.below(4) == 0 { before.vertex_count += 20 }
+  if rng.below(4) == 0 { before.layout.stride = u32(rng.below(48)) }
+  expect_same_answer(before, if rng.below(4) == 0 { 181 } else { 30 }, each_kind(values))
+}
+
+fn expect_same_answer(before: Buffers, degrees: F32, groups: SmoothingGroups) {
+  expected = before.shaded(degrees, groups) catch expected_problem {
+    _ = before.shaded(degrees, groups, :bits16) catch problem {
+      expect problem == expected_problem
+      return
+    }
+
+    panic("only the 32-bit indices were refused")
+  }
+
+  expect before.shaded(degrees, groups, :bits16) == expected
+}
+
+test "16-bit indices are refused just if the answer has an index that they can't hold" {
+  var model = book(u64(each(0..8)))
+  copies = shaded(model, 30).vertex_count - model.vertices.size
+  model.vertices.grow_to(each(65536, 65537) - copies, [0; 5])
+  before = Buffers.of(model, spare: each(copies / 2, copies))
+  if shaded(model, 30).indices.all(index => index <= 65535) {
+    expect_same_answer(before, 30, :no_list)
+  } else {
+    expect before.shaded(30, width: :bits16) fails :too_large_for_u16
+  }
 }

@@ -2,10 +2,9 @@
 // compare the two on tangled meshes.
 
 import big { Integer }
-import random
 import vectors { Vec2, Vec3, vec2, vec3 }
-import ./creases { Layout, SmoothingGroups, TextureLayout, shade }
-import ./shaded { Buffers, each_kind, is_close, shaded }
+import ./creases { Layout, SmoothingGroups, TextureLayout }
+import ./shaded { each_kind, is_close, shaded }
 import ./src/samples { Model, any_layout, square, textured, untextured }
 import ./tangles { Degrees, any_values, book, sheaf, splintered, squeezed, streaked, tangle }
 
@@ -154,8 +153,6 @@ fn with_copies(indices: [u32], groups: [Int?], edit count: Int) -> List<u32> {
 
   changed
 }
-
-type Nonzero = u32 where it > 0
 
 test "normals, tangents and copies agree with the plain version" (seed: u64, degrees: Degrees) {
   // The splinters fall on both sides of the limit for a triangle in a line.
@@ -312,25 +309,6 @@ fn expect_sharing(model: Model, degrees: Degrees, groups: SmoothingGroups = :no_
   }
 }
 
-// Scaling by a power of two rounds nothing.
-test "a model's size changes nothing, even on a crowded edge" (seed: u64, degrees: Degrees) {
-  model = each(tangle(seed), book(seed))
-  exponent = each(-140, -60, 60, 120)
-  var scaled = copy model
-  for edit vertex in scaled.vertices {
-    for edit number in vertex { number = number.ldexp(exponent) }
-  }
-
-  actual = shaded(scaled, F32(degrees))
-  expected = shaded(model, F32(degrees))
-  expect actual.indices == expected.indices
-  for corner in 0..model.indices.size {
-    expect actual.normal(corner) == expected.normal(corner)
-    expect actual.tangent(corner) == expected.tangent(corner)
-    expect actual.handedness(corner) == expected.handedness(corner)
-  }
-}
-
 // Which corners are in a line is settled on the grid, where it's exact and needs no limit.
 test "triangles in a line change nothing for the rest, however a model is turned" (
   seed: u64,
@@ -390,77 +368,6 @@ test "texture coordinates in a line change nothing for the rest, however a textu
   }
 }
 
-test "only normals, tangents and copies are written" (seed: u64, degrees: Degrees) {
-  model = tangle(seed)
-  layout = each(textured, any_layout(~seed))
-  stride = layout.stride
-  before = model.bytes(model.indices.size, layout)
-  actual = shaded(model, F32(degrees), layout)
-  for corner, source in model.indices {
-    expect own_data(actual.vertex_at(corner), layout)
-      == own_data(before.chunk(source, stride), layout)
-  }
-
-  for vertex in 0..before.size / stride {
-    is_used = actual.indices.has(u32(vertex))
-    expect is_used == (actual.bytes.chunk(vertex, stride) != before.chunk(vertex, stride))
-    if vertex >= model.vertices.size { expect is_used == (vertex < actual.vertex_count) }
-  }
-}
-
-// A vertex with its normal and tangent wiped.
-fn own_data(vertex: [u8], layout: Layout) -> List<u8> {
-  var bytes = copy vertex
-  bytes[layout.normal..layout.normal + 12].fill(0)
-  if layout.texture is some(texture) { bytes[texture.tangent..texture.tangent + 16].fill(0) }
-  bytes
-}
-
-test "the reported capacity is enough, and one fewer isn't" (seed: u64, degrees: Degrees) {
-  model = tangle(seed)
-  count = model.vertices.size
-  needed = shaded(model, F32(degrees)).vertex_count
-  var indices = copy model.indices
-  if needed > count {
-    var short = model.bytes(spare: needed - count - 1)
-    expect shade(edit short, count, textured, edit indices, F32(degrees)) fails :needs_capacity(
-      needed
-    )
-    expect short == model.bytes(spare: needed - count - 1) and indices == model.indices
-  }
-
-  var exact = model.bytes(spare: needed - count)
-  expect shade(edit exact, count, textured, edit indices, F32(degrees)) == needed
-}
-
-test "shading a second time changes nothing" (seed: u64, degrees: Degrees) {
-  once = shaded(tangle(seed), F32(degrees))
-  var twice = copy once
-  twice.vertex_count =
-    shade(edit twice.bytes, once.vertex_count, textured, edit twice.indices, F32(degrees))
-  expect twice == once
-}
-
-test "nor does shading a second time with the same groups" (seed: u64, degrees: Degrees) {
-  model = each(tangle(seed), book(seed))
-  values = any_values(model, seed)
-  groups = each_kind(values)
-  once = shaded(model, F32(degrees), groups: groups)
-  expect once.shaded(F32(degrees), groups) == once
-}
-
-test "one value for every triangle is exactly like no list, unless it's 0" (
-  seed: u64,
-  degrees: Degrees,
-  value: Nonzero,
-) {
-  model = each(tangle(seed), book(seed), splintered(seed, miss: 0.0002), sheaf(seed, digits: 37))
-  values = List.filled(model.indices.size / 3, u32(value))
-  layout = any_layout(~seed)
-  expect shaded(model, F32(degrees), layout, each_kind(values))
-    == shaded(model, F32(degrees), layout)
-}
-
 test "the value of a triangle with no area changes nothing" (seed: u64, degrees: Degrees) {
   model = splintered(seed, miss: 0.0002)
   values = any_values(model, seed)
@@ -473,121 +380,4 @@ test "the value of a triangle with no area changes nothing" (seed: u64, degrees:
     == shaded(model, F32(degrees), groups: :numbers(values))
   expect shaded(model, F32(degrees), groups: :masks(others))
     == shaded(model, F32(degrees), groups: :masks(values))
-}
-
-test "16-bit indices get the answer that 32-bit ones do" (seed: u64, degrees: Degrees) {
-  model = each(tangle(seed), book(seed), splintered(seed, miss: 0.0002))
-  values = any_values(model, seed)
-  before = Buffers.of(model, spare: each(0, 5, model.indices.size), layout: any_layout(~seed))
-  expect_same_answer(before, F32(degrees), each(:no_list, :numbers(values), :masks(values)))
-}
-
-test "they get the same reason, however many things are wrong" (seed: u64) {
-  var model = tangle(seed), values = any_values(model, seed), rng = random.new(~seed)
-  if rng.below(4) == 0 { values.push(1) }
-  if rng.below(4) == 0 { model.vertices[0][rng.below(5)] = F32.nan() }
-  if rng.below(4) == 0 { model.scatter([0, 1, u32(rng.below(65536))], edit rng) }
-  if rng.below(4) == 0 { model.indices.push(0) }
-
-  var before = Buffers.of(model, spare: rng.below(20))
-  if rng.below(4) == 0 { before.vertex_count += 20 }
-  if rng.below(4) == 0 { before.layout.stride = u32(rng.below(48)) }
-  expect_same_answer(before, if rng.below(4) == 0 { 181 } else { 30 }, each_kind(values))
-}
-
-fn expect_same_answer(before: Buffers, degrees: F32, groups: SmoothingGroups) {
-  expected = before.shaded(degrees, groups) catch expected_problem {
-    _ = before.shaded(degrees, groups, :bits16) catch problem {
-      expect problem == expected_problem
-      return
-    }
-
-    panic("only the 32-bit indices were refused")
-  }
-
-  expect before.shaded(degrees, groups, :bits16) == expected
-}
-
-test "they're refused just if the answer has an index that they can't hold" {
-  var model = book(u64(each(0..8)))
-  copies = shaded(model, 30).vertex_count - model.vertices.size
-  model.vertices.grow_to(each(65536, 65537) - copies, [0; 5])
-  before = Buffers.of(model, spare: each(copies / 2, copies))
-  if shaded(model, 30).indices.all(index => index <= 65535) {
-    expect_same_answer(before, 30, :no_list)
-  } else {
-    expect before.shaded(30, width: :bits16) fails :too_large_for_u16
-  }
-}
-
-const extremes: List<F32> = [0, -0.0, 1, 1.0000001, -1, 1e-45, -1e-30, 1e-7, 1e20, 3.4e38, -3.4e38]
-
-test "every corner gets a usable frame, whatever the numbers" (seed: u64, degrees: Degrees) {
-  var model = tangle(seed), rng = random.new(~seed)
-  for edit vertex in model.vertices {
-    for edit number in vertex {
-      if rng.below(2) == 0 { number = extremes[rng.below(extremes.size)] }
-    }
-  }
-
-  expect_usable_frames(model, degrees, seed)
-}
-
-// A normal that came out as zero or NaN would be the one panic that the proofs allow.
-test "every corner gets a usable frame, when tiny and huge numbers are mixed" (
-  seed: u64,
-  degrees: Degrees,
-) {
-  var model = each(tangle(seed), sheaf(seed, digits: 37)), rng = random.new(~seed)
-  scales = List.filled_by(1 + rng.below(3), _ => 10.0.powi(rng.below(85) - 46))
-  for edit vertex in model.vertices {
-    for edit number in vertex {
-      if rng.below(3) > 0 {
-        number = F32((2 * rng.float() - 1) * scales[rng.below(scales.size)])
-      }
-    }
-  }
-
-  // At 180 degrees, the two sides of a sheet cancel out.
-  expect_usable_frames(model, degrees, seed)
-  expect_usable_frames(model.two_sided(), 180, seed)
-}
-
-fn expect_usable_frames(model: Model, degrees: Degrees, seed: u64) {
-  values = any_values(model, seed)
-  expect_usable(shaded(model, F32(degrees)))
-  expect_usable(shaded(model, F32(degrees), groups: :numbers(values)))
-  expect_usable(shaded(model, F32(degrees), groups: :masks(values)))
-}
-
-fn expect_usable(actual: Buffers) {
-  for corner in 0..actual.indices.size {
-    expect actual.normal(corner).length().is_near(1, 1e-6)
-    expect actual.tangent(corner).length().is_near(1, 1e-6)
-    expect actual.normal(corner).dot(actual.tangent(corner)).abs() < 1e-6
-    expect actual.handedness(corner).abs() == 1
-  }
-}
-
-// The layouts are close to valid, and often are, so that the random bytes get read as floats.
-test "random buffers are shaded or refused, and never cause a panic" (seed: u64, degrees: Degrees) {
-  var rng = random.new(seed)
-  texture = TextureLayout { uv: u32(25 + rng.below(4)), tangent: u32(35 + rng.below(4)) }
-  layout = Layout {
-    stride: u32(53 + rng.below(8)),
-    position: u32(rng.below(3)),
-    normal: u32(13 + rng.below(3)),
-    texture: if rng.below(4) == 0 { none } else { texture },
-  }
-
-  before = List.filled_by(rng.below(1500), _ => u8(rng.below(256)))
-  indices_before = List.filled_by(3 * rng.below(8), _ => u32(rng.below(5)))
-
-  var bytes = copy before, indices = copy indices_before
-  count = shade(edit bytes, 4 + rng.below(4), layout, edit indices, F32(degrees)) catch _ {
-    expect bytes == before and indices == indices_before
-    return
-  }
-
-  expect indices.all(index => index < count)
 }

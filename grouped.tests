@@ -3,6 +3,7 @@
 
 import vectors { Vec3, vec3 }
 import ./creases { Layout, SmoothingGroups }
+import ./plain { corners_of }
 import ./ridge { expect_joined, expect_split }
 import ./shaded { Buffers, each_kind, is_close, shaded }
 import ./src/samples {
@@ -160,4 +161,21 @@ test "one smoothing group for every triangle is exactly like no list, unless it'
   layout = any_layout(~seed)
   expect shaded(model, F32(degrees), layout, each_kind(values))
     == shaded(model, F32(degrees), layout)
+}
+
+test "the smoothing group of a triangle with no area changes nothing" (
+  seed: u64,
+  degrees: Degrees,
+) {
+  model = splintered(seed, miss: 0.0002)
+  values = any_values(model, seed)
+  var others = any_values(model, ~seed)
+  for number, corner in corners_of(model) {
+    if corner.has_area() { others[number / 3] = values[number / 3] }
+  }
+
+  expect shaded(model, F32(degrees), groups: :numbers(others))
+    == shaded(model, F32(degrees), groups: :numbers(values))
+  expect shaded(model, F32(degrees), groups: :masks(others))
+    == shaded(model, F32(degrees), groups: :masks(values))
 }

@@ -3,8 +3,10 @@
 import random
 import vectors { Vec3, vec2, vec3 }
 import ./creases { shade }
+import ./plain { corners_of, point, sign_of_area }
 import ./shaded { is_close, shaded }
 import ./src/samples { Model, cube, cube_normals, textured, untextured }
+import ./tangles { Degrees, splintered, tangle }
 
 // A flat plate on a slope. Vertex 2 is partway from 0 to 1.
 fn plate() -> Model {
@@ -288,4 +290,63 @@ test "the limit in the texture is the same at any turn, and a needle there is a 
   model = Model { vertices, indices: [first, (first + 1) % 3, (first + 2) % 3] }
   face = shaded(model.with_texture_turned(seed), 30)
   expect face.handedness(0) == if degrees > 179.99 { 1 } else { -1 }
+}
+
+// Which corners are in a line is settled on the grid, where it's exact and needs no limit.
+test "triangles in a line change nothing for the rest, however a model is turned" (
+  seed: u64,
+  degrees: Degrees,
+) {
+  on_grid = splintered(seed, miss: 0)
+  is_seen = corners_of(on_grid).map(corner => corner.normal() != Vec3.zero())
+  model = on_grid.turned(seed)
+  var seen = Model { ..model, indices: [] }
+  for corner, index in model.indices {
+    if is_seen[corner] { seen.indices.push(index) }
+  }
+
+  actual = shaded(model, F32(degrees))
+  expected = shaded(seen, F32(degrees))
+  var seen_corner = 0
+  for corner, index in model.indices {
+    if is_seen[corner] {
+      expect actual.vertex_at(corner) == expected.vertex_at(seen_corner)
+      expect actual.indices[corner] == expected.indices[seen_corner]
+      seen_corner += 1
+    } else {
+      expect actual.indices[corner] == index
+      expect actual.position(corner) == point(model.vertices[index])
+      if not seen.indices.has(index) { expect actual.normal(corner) == vec3(0, 0, 1) }
+    }
+  }
+
+  expect actual.vertex_count == expected.vertex_count
+}
+
+// This is settled on the grid too, so it holds whatever the limit is.
+test "texture coordinates in a line change nothing for the rest, however a texture is turned" (
+  seed: u64,
+  degrees: Degrees,
+) {
+  on_grid = tangle(seed)
+  is_flat = corners_of(on_grid).map(corner => sign_of_area(corner.uvs) == 0)
+  model = on_grid.with_texture_turned(seed)
+  actual = shaded(model, F32(degrees))
+  unturned = shaded(on_grid, F32(degrees))
+  expect actual.vertex_count == unturned.vertex_count and actual.indices == unturned.indices
+
+  // Here each of those triangles has a single point of the texture, and so no tangent to give.
+  var blanked = model.unshared()
+  for corner, edit vertex in blanked.vertices {
+    if is_flat[corner] { (vertex[3], vertex[4]) = (0, 0) }
+  }
+
+  expected = shaded(blanked, F32(degrees))
+  for number, corner in corners_of(model) {
+    expect actual.normal(number) == unturned.normal(number)
+    expect actual.handedness(number) == unturned.handedness(number)
+    if corner.has_area() and not is_flat[number] {
+      expect actual.tangent(number) == expected.tangent(number)
+    }
+  }
 }

@@ -1,7 +1,7 @@
 import vectors { Vec3, vec3 }
-import ./shaded { Buffers, is_close, shaded }
+import ./shaded { Buffers, Width, is_close, shaded }
 import ./src/samples {
-  Model, any_layout, column, cube, cube_normals, mirrored_tiles, square, stride, textured,
+  Model, any_layout, column, cube, cube_normals, mirrored_tiles, roof, square, stride, textured,
   untextured,
 }
 import ./tangles { Degrees, tangle }
@@ -50,6 +50,16 @@ test "if the copies won't fit, nothing changes and the exact capacity is reporte
 
 test "a bad crease angle is refused" {
   expect shaded(square(), each(F32(-1), 181, F32.nan())) fails :bad_crease_angle
+}
+
+test "a crease angle of -0 gives what 0 does" {
+  width = each(Width.all)
+  (y, z, count) = each((F32(-0.96), F32(-0.28), 6), (F32(-1), F32(0), 4))
+  var model = roof()
+  model.vertices[3] = [0, y, z, 0, 1]
+  before = Buffers.of(model, spare: 2, layout: untextured)
+  actual = before.shaded(F32.from_bits(0x8000_0000), width: width)
+  expect actual.vertex_count == count and actual == before.shaded(0, width: width)
 }
 
 test "a mesh with no triangles is left as it is" {

@@ -1,8 +1,8 @@
-// Averages the directions of the faces in each group.
+// Averages the directions of the faces in each cluster.
 
 import vectors { Vec3 }
 import ./faces { corner_angles, face_tangent }
-import ./groups { Groups, no_group }
+import ./clusters { Clusters, no_cluster }
 import ./rules { Link }
 import ./surface { Surface }
 
@@ -15,36 +15,37 @@ const noise = 1e-8
 
 type Total { sum: Vec3<F64> = Vec3.zero(), weight: F64 = 0 }
 
-// The normal of a fan, or the direction of a patch's texture. It reads no face outside the group.
-pub spec fn average(surface: Surface, groups: Groups, link: Link, group: u32) -> Vec3<F64> {
+// The normal of a fan, or the direction of a patch's texture. It reads no face outside the cluster.
+pub spec fn average(surface: Surface, clusters: Clusters, link: Link, cluster: u32) -> Vec3<F64> {
   opaque
 
-  require groups.of_corner.size == surface.mesh.indices.size, group < groups.first_corners.size
+  require clusters.of_corner.size == surface.mesh.indices.size,
+    cluster < clusters.first_corners.size
 
   angles = corner_angles(surface.mesh)
-  Total { sum, weight } = total_of(surface, groups, link, angles, group, angles.size)
+  Total { sum, weight } = total_of(surface, clusters, link, angles, cluster, angles.size)
   unit(sum, canceled_length * weight)
-    else direction_of(surface, link, groups.first_corners[group] / 3)
+    else direction_of(surface, link, clusters.first_corners[cluster] / 3)
 }
 
-// Adds up a group's corners among the first `count`.
+// Adds up a cluster's corners among the first `count`.
 spec fn total_of(
   surface: Surface,
-  groups: Groups,
+  clusters: Clusters,
   link: Link,
   angles: [F64],
-  group: Int,
+  cluster: Int,
   count: Int,
 ) -> Total {
   require angles.size == surface.mesh.indices.size,
-    groups.of_corner.size == angles.size,
+    clusters.of_corner.size == angles.size,
     0 <= count <= angles.size
 
   if count == 0 { return Total {} }
 
   last = count - 1
-  total = total_of(surface, groups, link, angles, group, last)
-  if groups.of_corner[last] != group { return total }
+  total = total_of(surface, clusters, link, angles, cluster, last)
+  if clusters.of_corner[last] != cluster { return total }
 
   Total {
     sum: total.sum + direction_of(surface, link, last / 3) * angles[last],
@@ -52,49 +53,49 @@ spec fn total_of(
   }
 }
 
-// Returns each group's unit direction. A face counts by the angle of its corner, so the result
-// doesn't depend on how a flat polygon was cut into triangles. A group whose faces cancel out takes
-// the direction of its first.
-pub inline fn average_by_group(
+// Returns each cluster's unit direction. A face counts by the angle of its corner, so the result
+// doesn't depend on how a flat polygon was cut into triangles. A cluster whose faces cancel out
+// takes the direction of its first.
+pub inline fn average_by_cluster(
   surface: Surface,
-  groups: Groups,
+  clusters: Clusters,
   link: Link,
   angles: [F64],
 ) -> List<Vec3<F64>> {
-  proved require groups.only_has_joined(surface, link)
+  proved require clusters.only_has_joined(surface, link)
     and identical(angles, corner_angles(surface.mesh))
 
   claim never panics
   claim terminates
-  claim result.size == groups.count()
-  claim every group, direction in result {
-    identical(direction, average(surface, groups, link, u32(group)))
+  claim result.size == clusters.count()
+  claim every cluster, direction in result {
+    identical(direction, average(surface, clusters, link, u32(cluster)))
   }
 
-  var totals = List.filled(groups.count(), Total {})
+  var totals = List.filled(clusters.count(), Total {})
   for triangle in 0..angles.size / 3 {
-    invariant every group, total in totals {
-      identical(total, total_of(surface, groups, link, angles, group, 3 * triangle))
+    invariant every cluster, total in totals {
+      identical(total, total_of(surface, clusters, link, angles, cluster, 3 * triangle))
     }
 
-    if groups.of_corner[3 * triangle] == no_group { continue }
+    if clusters.of_corner[3 * triangle] == no_cluster { continue }
 
     direction = direction_of(surface, link, triangle)
     for corner in 3 * triangle..3 * triangle + 3 {
-      invariant every group, total in totals {
-        identical(total, total_of(surface, groups, link, angles, group, corner))
+      invariant every cluster, total in totals {
+        identical(total, total_of(surface, clusters, link, angles, cluster, corner))
       }
 
-      edit total = totals[groups.of_corner[corner]]
+      edit total = totals[clusters.of_corner[corner]]
       total.sum += direction * angles[corner]
       total.weight += angles[corner]
     }
   }
 
   List.filled_by(
-    groups.count(),
-    group => unit(totals[group].sum, canceled_length * totals[group].weight)
-      else direction_of(surface, link, groups.first_triangle(group)),
+    clusters.count(),
+    cluster => unit(totals[cluster].sum, canceled_length * totals[cluster].weight)
+      else direction_of(surface, link, clusters.first_triangle(cluster)),
   )
 }
 

@@ -1,9 +1,9 @@
 // Works out the normal and the tangent of each vertex.
 
 import vectors { Vec3, Vec4, vec3 }
-import ./directions { average, average_by_group, tangent_toward }
+import ./directions { average, average_by_cluster, tangent_toward }
 import ./faces { Mapping, corner_angles }
-import ./groups { no_group, patch_has_one_mapping }
+import ./clusters { no_cluster, patch_has_one_mapping }
 import ./plan { Plan }
 import ./rules { is_unseen }
 import ./smoothing { Smoothing }
@@ -23,7 +23,7 @@ pub spec fn is_normal_of(
   require smoothing.follows_rules(surface), 0 <= corner < surface.mesh.indices.size
 
   fan = smoothing.fans.of_corner[corner]
-  fan == no_group or identical(normal, average(surface, smoothing.fans, :smooth, fan).to_f32())
+  fan == no_cluster or identical(normal, average(surface, smoothing.fans, :smooth, fan).to_f32())
 }
 
 // Whether a tangent is the average of a corner's patch, if the corner is in one, and has the
@@ -37,7 +37,7 @@ pub spec fn is_tangent_of(
   require smoothing.follows_rules(surface), 0 <= corner < surface.mesh.indices.size
 
   (fan, patch) = (smoothing.fans.of_corner[corner], smoothing.patches.of_corner[corner])
-  if patch == no_group { return true }
+  if patch == no_cluster { return true }
 
   normal = average(surface, smoothing.fans, :smooth, fan)
   along = average(surface, smoothing.patches, :seamless, patch)
@@ -79,10 +79,10 @@ pub fn frames_of(plan: Plan, surface: Surface) -> List<Frame?> {
 
   Smoothing { fans, patches } = plan.smoothing
   angles = corner_angles(surface.mesh)
-  normals = average_by_group(surface, fans, :smooth, angles)
-  tangents = average_by_group(surface, patches, :seamless, angles)
-  fan_of_vertex = plan.split.groups_by_vertex(fans.of_corner)
-  patch_of_vertex = plan.split.groups_by_vertex(patches.of_corner)
+  normals = average_by_cluster(surface, fans, :smooth, angles)
+  tangents = average_by_cluster(surface, patches, :seamless, angles)
+  fan_of_vertex = plan.split.clusters_by_vertex(fans.of_corner)
+  patch_of_vertex = plan.split.clusters_by_vertex(patches.of_corner)
 
   var frames = List<Frame?>.filled(plan.split.vertex_count(), none)
   for corner, vertex in plan.split.indices {
@@ -97,22 +97,22 @@ pub fn frames_of(plan: Plan, surface: Surface) -> List<Frame?> {
     }
 
     invariant every at, made in frames {
-      if made is some(frame) and fan_of_vertex[at] == no_group { frame.normal == vec3(0, 0, 1) }
+      if made is some(frame) and fan_of_vertex[at] == no_cluster { frame.normal == vec3(0, 0, 1) }
     }
 
     if frames[vertex] is not none { continue }
 
     fan = fan_of_vertex[vertex]
     patch = patch_of_vertex[vertex]
-    normal = if fan == no_group { unseen_normal } else { normals[fan] }
-    frame = if patch == no_group {
+    normal = if fan == no_cluster { unseen_normal } else { normals[fan] }
+    frame = if patch == no_cluster {
       frame_toward(Vec3.zero(), normal, :unmapped)
     } else {
       frame_toward(tangents[patch], normal, surface.faces[patches.first_triangle(patch)].mapping)
     }
 
     prove every other in 0..indices.size {
-      if indices[other] == vertex and patches.of_corner[other] != no_group {
+      if indices[other] == vertex and patches.of_corner[other] != no_cluster {
         is_tangent_of(frame.tangent, surface, plan.smoothing, other)
       }
     } by {

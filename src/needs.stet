@@ -1,7 +1,7 @@
 // Lemmas which show that separating the fans, and then the patches, makes just the copies that are
 // needed.
 
-import ./groups { joined_share_group, no_group }
+import ./clusters { joined_share_cluster, no_cluster }
 import ./rules { is_fewest, keeps_apart, leaves_unseen }
 import ./smoothing { Smoothing }
 import ./split { Split }
@@ -109,9 +109,9 @@ proof fn counterparts_differ(
   if decider(smoothing, last, v) is some(a)
       and decider(smoothing, last, w) is some(b)
       and rival[a] == rival[b] {
-    joined_share_group(fans, surface, :smooth, a, b)
-    if patches.of_corner[a] != no_group and patches.of_corner[b] != no_group {
-      joined_share_group(patches, surface, :seamless, a, b)
+    joined_share_cluster(fans, surface, :smooth, a, b)
+    if patches.of_corner[a] != no_cluster and patches.of_corner[b] != no_cluster {
+      joined_share_cluster(patches, surface, :seamless, a, b)
     }
   }
 }
@@ -130,19 +130,19 @@ proof fn decider_is_on(
   claim if decider(smoothing, last, vertex) is some(corner) {
     0 <= corner < last.indices.size
       and last.indices[corner] == vertex
-      and fan_of[corner] != no_group
+      and fan_of[corner] != no_cluster
   }
 
   // A decider with no patch is on a vertex that no patch ever used.
-  claim if decider(smoothing, last, vertex) is some(corner) and patch_of[corner] == no_group {
+  claim if decider(smoothing, last, vertex) is some(corner) and patch_of[corner] == no_cluster {
     creased.indices[corner] == vertex and every other in 0..last.indices.size {
-      patch_of[other] == no_group or creased.indices[other] != vertex
+      patch_of[other] == no_cluster or creased.indices[other] != vertex
     }
   }
 
   claim if decider(smoothing, last, vertex) is none {
     vertex < last.own_count and every other in 0..last.indices.size {
-      fan_of[other] == no_group or whole.indices[other] != vertex
+      fan_of[other] == no_cluster or whole.indices[other] != vertex
     }
   }
 }
@@ -163,23 +163,23 @@ spec fn decider(smoothing: Smoothing, last: Split, vertex: Int) -> Int? {
     else user(last.indices, smoothing.fans.of_corner, vertex, last.indices.size)
 }
 
-// The last of the first `count` corners that uses this vertex and has a group.
-spec fn user(indices: [u32], groups: [u32], vertex: Int, count: Int) -> Int? {
+// The last of the first `count` corners that uses this vertex and has a cluster.
+spec fn user(indices: [u32], clusters: [u32], vertex: Int, count: Int) -> Int? {
   claim match result {
-    some(corner) => 0 <= corner < count and is_user(indices, groups, vertex, corner)
-    none => every corner in 0..count { not is_user(indices, groups, vertex, corner) }
+    some(corner) => 0 <= corner < count and is_user(indices, clusters, vertex, corner)
+    none => every corner in 0..count { not is_user(indices, clusters, vertex, corner) }
   }
 
   if count <= 0 { return none }
-  if is_user(indices, groups, vertex, count - 1) {
+  if is_user(indices, clusters, vertex, count - 1) {
     count - 1
   } else {
-    user(indices, groups, vertex, count - 1)
+    user(indices, clusters, vertex, count - 1)
   }
 }
 
-spec fn is_user(indices: [u32], groups: [u32], vertex: Int, corner: Int) -> Bool {
-  0 <= corner < min(indices.size, groups.size)
+spec fn is_user(indices: [u32], clusters: [u32], vertex: Int, corner: Int) -> Bool {
+  0 <= corner < min(indices.size, clusters.size)
     and indices[corner] == vertex
-    and groups[corner] != no_group
+    and clusters[corner] != no_cluster
 }

@@ -1,7 +1,7 @@
 // Judges two sides of one edge.
 
 import ./faces { Mapping }
-import ./groups { Joins }
+import ./clusters { Joins }
 import ./mesh { Mesh }
 import ./paths { seamless_is_smooth }
 import ./rules { Link, following, is_linked, leave_by_one_edge, may_be_smooth, position, uv }

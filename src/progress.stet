@@ -2,7 +2,7 @@
 // uncrowded edge.
 
 import ./edges { are_all_sides }
-import ./groups { Joins }
+import ./clusters { Joins }
 import ./pairs { judges_edges, links }
 import ./paths { seamless_is_smooth }
 import ./rules { Link, can_link, following, is_linked, is_step, leave_by_one_edge, preceding }

@@ -1,7 +1,7 @@
 // Says what the caller finds in the vertices afterward. Here `frames` has one for each corner.
 
 import ./frames { is_normal_of, is_tangent_of }
-import ./groups { joined_share_group, patch_has_one_mapping }
+import ./clusters { joined_share_cluster, patch_has_one_mapping }
 import ./layout { Layout }
 import ./paths { ends_can_link, seamless_path_is_smooth }
 import ./rules { is_joined }
@@ -16,7 +16,7 @@ pub spec fn read_frames(vertices: [u8], layout: Layout, indices: [u32]) -> [Fram
   indices.map(index => frame_in(vertices.chunk(index, layout.stride), layout))
 }
 
-// Whether the corners fall into fans and patches by the rules, and each has its own groups'
+// Whether the corners fall into fans and patches by the rules, and each has its own clusters'
 // averages.
 pub spec fn has_averages(surface: Surface, frames: [Frame]) -> Bool {
   opaque
@@ -92,12 +92,12 @@ proof fn pair_shares_frame(
 
   if a != b and is_joined(surface, :smooth, :uncrowded_edges, a, b) {
     ends_can_link(surface, :smooth, :uncrowded_edges, a, b)
-    joined_share_group(smoothing.fans, surface, :smooth, a, b)
+    joined_share_cluster(smoothing.fans, surface, :smooth, a, b)
   }
 
   if a != b and is_joined(surface, :seamless, :uncrowded_edges, a, b) {
     seamless_path_is_smooth(surface, a, b)
-    joined_share_group(smoothing.patches, surface, :seamless, a, b)
+    joined_share_cluster(smoothing.patches, surface, :seamless, a, b)
     patch_has_one_mapping(smoothing.patches, surface, a)
     patch_has_one_mapping(smoothing.patches, surface, b)
   }

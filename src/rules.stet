@@ -1,5 +1,5 @@
 // Says which faces are joined, in terms of their positions and texture coordinates. Claims hold the
-// code to these definitions, so they mustn't use the code that finds edges and groups.
+// code to these definitions, so they mustn't use the code that finds edges and clusters.
 
 import vectors { Vec2, Vec3 }
 import ./surface { Surface, flat_angle }

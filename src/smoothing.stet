@@ -1,7 +1,7 @@
 // Decides which corners share a normal, and which share a tangent.
 
 import ./edges { are_all_sides, edge_end, is_sorted_by_edge, sides_by_edge }
-import ./groups { Groups, Joins }
+import ./clusters { Clusters, Joins }
 import ./pairs { Texturing, are_on_one_edge, is_smooth, join_sides, judges_seams, share_texture }
 import ./progress { finishes_all, finishes_edge, has_pair, has_steps_from }
 import ./rules { Link }
@@ -12,9 +12,9 @@ import ./surface { Surface }
 pub data Smoothing {
   // A fan is the corners around one point whose faces are joined by smooth edges. They share a
   // normal.
-  fans: Groups,
+  fans: Clusters,
   // A patch is the part of a fan that's joined by edges with no seam. Its corners share a tangent.
-  patches: Groups,
+  patches: Clusters,
 }
 
 pub spec fn Smoothing.follows_rules(self, surface: Surface) -> Bool {
@@ -28,7 +28,7 @@ pub fn Smoothing.of(surface: Surface) -> Smoothing {
 
   var fans = Joins.new(surface, :smooth), patches = Joins.new(surface, :seamless)
   join_edges(edit fans, edit patches, sides_by_edge(surface), surface)
-  Smoothing { fans: fans.groups(surface, :smooth), patches: patches.groups(surface, :seamless) }
+  Smoothing { fans: fans.clusters(surface, :smooth), patches: patches.clusters(surface, :seamless) }
 }
 
 spec fn only_have_joined(fans: Joins, patches: Joins, surface: Surface) -> Bool {
@@ -187,7 +187,7 @@ fn sorted_around_edge(sides: [Side], surface: Surface) -> List<Side> {
   })
 }
 
-// Gives the same groups as joining every smooth pair would, in linear time. The sides are of one
+// Gives the same clusters as joining every smooth pair would, in linear time. The sides are of one
 // family. For each of its bits, a side is tried only with the nearest one in each direction that
 // has that bit and runs the opposite way. That's enough, because the sides with that bit between a
 // smooth pair are all closer together than that pair, and so form a chain.

@@ -1,7 +1,7 @@
-import ./groups { no_group }
+import ./clusters { no_cluster }
 import ./samples { Model, column, cube, square }
 
-fn fans(model: Model, degrees: F32) -> Groups { Smoothing.of(model.surface(degrees)).fans }
+fn fans(model: Model, degrees: F32) -> Clusters { Smoothing.of(model.surface(degrees)).fans }
 
 test "a flat edge is smooth at any angle" {
   expect fans(square(), each(F32(0), 30, 180)).of_corner == [0, 1, 2, 0, 2, 3]
@@ -37,7 +37,7 @@ test "each side of a two-sided sheet is smooth by itself" {
 }
 
 test "a triangle with no area is in no fan" {
-  expect fans(Model { ..square(), indices: [0, 0, 1] }, 30).of_corner == [no_group; 3]
+  expect fans(Model { ..square(), indices: [0, 0, 1] }, 30).of_corner == [no_cluster; 3]
 }
 
 test "a square that's repeated many times doesn't take a test for each pair" {

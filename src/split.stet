@@ -1,7 +1,7 @@
 // Plans the copies of vertices, and the indices that use them, without touching the caller's
 // buffers.
 
-import ./groups { no_group }
+import ./clusters { no_cluster }
 
 pub type Split {
   // The vertex that each corner will use.
@@ -58,125 +58,126 @@ pub fn Split.new(indices: [u32], vertex_count: u32) -> Split {
 
 pub fn Split.vertex_count(self) -> Size { @sources.size }
 
-// Whether this is an earlier split with these groups separated, and with nothing else changed.
-pub spec fn Split.separates(self, before: Split, groups: [u32]) -> Bool {
-  count = groups.size
+// Whether this is an earlier split with these clusters separated, and with nothing else changed.
+pub spec fn Split.separates(self, before: Split, clusters: [u32]) -> Bool {
+  count = clusters.size
   @indices.size == count
     and before.indices.size == count
     and before.sources.size <= @sources.size
-    // A corner stays where it is, unless it's in a group and moves to a new copy.
+    // A corner stays where it is, unless it's in a cluster and moves to a new copy.
     and every a in 0..count {
       @indices[a] == before.indices[a]
-        or (groups[a] != no_group and @indices[a] >= before.sources.size)
+        or (clusters[a] != no_cluster and @indices[a] >= before.sources.size)
     }
-    // Corners in groups share a vertex just if they did before, and their group is the same.
+    // Corners in clusters share a vertex just if they did before, and their cluster is the same.
     and every a in 0..count {
       every b in 0..count {
-        if groups[a] != no_group and groups[b] != no_group {
+        if clusters[a] != no_cluster and clusters[b] != no_cluster {
           (@indices[a] == @indices[b])
-            == (before.indices[a] == before.indices[b] and groups[a] == groups[b])
+            == (before.indices[a] == before.indices[b] and clusters[a] == clusters[b])
         }
       }
     }
-    // If any group used a vertex, one still does.
+    // If any cluster used a vertex, one still does.
     and every a in 0..count {
-      if groups[a] != no_group {
+      if clusters[a] != no_cluster {
         any keeper in 0..count {
-          groups[keeper] != no_group and @indices[keeper] == before.indices[a]
+          clusters[keeper] != no_cluster and @indices[keeper] == before.indices[a]
         }
       }
     }
 }
 
-// Makes sure that corners in different groups use different vertices. The first group to use a
-// vertex keeps it, and each other gets one copy. A corner that's in no group stays where it is.
-pub fn Split.separate(edit self, group_of_corner: [u32]) {
-  require group_of_corner.size == @indices.size
+// Makes sure that corners in different clusters use different vertices. The first cluster to use a
+// vertex keeps it, and each other gets one copy. A corner that's in no cluster stays where it is.
+pub fn Split.separate(edit self, cluster_of_corner: [u32]) {
+  require cluster_of_corner.size == @indices.size
 
   spec before = old self
   claim never panics
   claim @own_count == before.own_count and @indices.size == before.indices.size
   claim every corner in 0..@indices.size { @source_of(corner) == before.source_of(corner) }
-  claim @separates(before, group_of_corner)
+  claim @separates(before, cluster_of_corner)
 
-  var keepers = List.filled(@sources.size, no_group), copies = Map<(u32, u32), u32>()
+  var keepers = List.filled(@sources.size, no_cluster), copies = Map<(u32, u32), u32>()
   spec var keys = List<(u32, u32)>()
-  for corner, group in group_of_corner {
+  for corner, cluster in cluster_of_corner {
     invariant keepers.size == before.sources.size and @sources.size == keepers.size + keys.size
     invariant copies.size == keys.size and uses_all(@indices, @own_count, @sources.size)
 
-    // A vertex's keeper is the group of a corner that's still on it.
+    // A vertex's keeper is the cluster of a corner that's still on it.
     invariant every vertex, keeper in keepers {
-      keeper == no_group
-        or any done in 0..corner { group_of_corner[done] == keeper and @indices[done] == vertex }
+      keeper == no_cluster or any done in 0..corner {
+        cluster_of_corner[done] == keeper and @indices[done] == vertex
+      }
     }
 
-    // Each copy was made for one vertex and group, which `keys` remembers.
+    // Each copy was made for one vertex and cluster, which `keys` remembers.
     invariant every key, added in copies {
       key.0 < keepers.size <= added < @sources.size
         and @sources[added] == @sources[key.0]
         and keys[added - keepers.size] == key
     }
 
-    // A corner that's done is on its group's version of its vertex.
+    // A corner that's done is on its cluster's version of its vertex.
     invariant every done in 0..corner {
-      if group_of_corner[done] != no_group {
-        keepers[before.indices[done]] != no_group
-          and if keepers[before.indices[done]] == group_of_corner[done] {
+      if cluster_of_corner[done] != no_cluster {
+        keepers[before.indices[done]] != no_cluster
+          and if keepers[before.indices[done]] == cluster_of_corner[done] {
             @indices[done] == before.indices[done]
           } else {
-            copies.get((before.indices[done], group_of_corner[done])) == @indices[done]
+            copies.get((before.indices[done], cluster_of_corner[done])) == @indices[done]
           }
       }
     }
 
-    if group == no_group { continue }
+    if cluster == no_cluster { continue }
 
     vertex = @indices[corner]
-    if keepers[vertex] == no_group { keepers[vertex] = group }
-    if keepers[vertex] == group { continue }
+    if keepers[vertex] == no_cluster { keepers[vertex] = cluster }
+    if keepers[vertex] == cluster { continue }
 
     proof copies_are_few(@indices, @own_count, @sources.size)
     next = u32(@sources.size)
-    @indices[corner] = copies.get_or_insert((vertex, group), next)
+    @indices[corner] = copies.get_or_insert((vertex, cluster), next)
     if @indices[corner] == next {
       @sources.push(@sources[vertex])
-      spec keys = keys + [(vertex, group)]
+      spec keys = keys + [(vertex, cluster)]
     }
   }
 }
 
-// Whether no vertex is used by two groups.
-pub spec fn Split.has_separated(self, groups: [u32]) -> Bool {
-  groups.size == @indices.size and every a in 0..groups.size {
-    every b in 0..groups.size {
-      if @indices[a] == @indices[b] and groups[a] != no_group and groups[b] != no_group {
-        groups[a] == groups[b]
+// Whether no vertex is used by two clusters.
+pub spec fn Split.has_separated(self, clusters: [u32]) -> Bool {
+  clusters.size == @indices.size and every a in 0..clusters.size {
+    every b in 0..clusters.size {
+      if @indices[a] == @indices[b] and clusters[a] != no_cluster and clusters[b] != no_cluster {
+        clusters[a] == clusters[b]
       }
     }
   }
 }
 
-// Returns the group of each vertex, for groups that have been separated.
-pub fn Split.groups_by_vertex(self, group_of_corner: [u32]) -> List<u32> {
-  require group_of_corner.size == @indices.size
-  proved require @has_separated(group_of_corner)
+// Returns the cluster of each vertex, for clusters that have been separated.
+pub fn Split.clusters_by_vertex(self, cluster_of_corner: [u32]) -> List<u32> {
+  require cluster_of_corner.size == @indices.size
+  proved require @has_separated(cluster_of_corner)
 
   claim never panics
   claim result.size == @sources.size
-  claim every corner, group in group_of_corner {
-    group == no_group or result[@indices[corner]] == group
+  claim every corner, cluster in cluster_of_corner {
+    cluster == no_cluster or result[@indices[corner]] == cluster
   }
 
-  claim every vertex, group in result {
-    group == no_group or any corner in 0..@indices.size {
-      @indices[corner] == vertex and group_of_corner[corner] == group
+  claim every vertex, cluster in result {
+    cluster == no_cluster or any corner in 0..@indices.size {
+      @indices[corner] == vertex and cluster_of_corner[corner] == cluster
     }
   }
 
-  var of_vertex = List.filled(@sources.size, no_group)
-  for corner, group in group_of_corner {
-    if group != no_group { of_vertex[@indices[corner]] = group }
+  var of_vertex = List.filled(@sources.size, no_cluster)
+  for corner, cluster in cluster_of_corner {
+    if cluster != no_cluster { of_vertex[@indices[corner]] = cluster }
   }
 
   of_vertex

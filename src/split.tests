@@ -1,15 +1,15 @@
-test "the first group keeps a vertex, and each other gets one copy" {
-  groups: List<u32> = [7, 7, 8, 9, 8, 8]
+test "the first cluster keeps a vertex, and each other gets one copy" {
+  clusters: List<u32> = [7, 7, 8, 9, 8, 8]
   var split = Split.new([1, 0, 1, 1, 1, 0], 3)
-  split.separate(groups)
+  split.separate(clusters)
   expect split.indices == [1, 0, 3, 4, 3, 5]
   expect split.sources == [0, 1, 2, 1, 1, 0]
-  expect split.groups_by_vertex(groups) == [7, 7, no_group, 8, 9, 8]
+  expect split.clusters_by_vertex(clusters) == [7, 7, no_cluster, 8, 9, 8]
 }
 
-test "a corner in no group neither keeps a vertex nor needs a copy" {
+test "a corner in no cluster neither keeps a vertex nor needs a copy" {
   var split = Split.new([0, 0, 0], 1)
-  split.separate([no_group, 5, no_group])
+  split.separate([no_cluster, 5, no_cluster])
   expect split.indices == [0, 0, 0] and split.vertex_count() == 1
 }
 
@@ -22,7 +22,7 @@ test "a copy of a copy comes from the caller's vertex" {
 
 type Few = u32 where it < 4
 
-test "corners share a vertex just if they did and are in one group" (corners: List<(Few, Few)>) {
+test "corners share a vertex just if they did and are in one cluster" (corners: List<(Few, Few)>) {
   var split = Split.new(corners.map(corner => u32(corner.0)), 4)
   split.separate(corners.map(corner => u32(corner.1)))
   for i, a in corners {

@@ -1,39 +1,46 @@
-// Sorts corners into groups, by joining them two at a time.
+// Sorts corners into clusters, by joining them two at a time.
+//
+// A *cluster* is the corners around one point that share a direction. It's a *fan* if that's their
+// normal, and a *patch* if it's their tangent.
 
 import graph { UnionFind }
 import ./paths { carries_along, joins_back, joins_itself, joins_through, link_joins }
 import ./rules { Link, can_link, is_joined, is_linked, is_step }
 import ./surface { Surface }
 
-// Groups are numbered in the order of their first corners. A corner may be in none.
-pub type Groups { pub readonly of_corner: List<u32>, pub readonly first_corners: List<u32> }
-  claim every group in @of_corner { group == no_group or group < @first_corners.size }
-  claim every group, first in @first_corners {
-    first < @of_corner.size and @of_corner[first] == group and group != no_group
+// Clusters are numbered in the order of their first corners. A corner may be in none.
+pub type Clusters { pub readonly of_corner: List<u32>, pub readonly first_corners: List<u32> }
+  claim every cluster in @of_corner { cluster == no_cluster or cluster < @first_corners.size }
+  claim every cluster, first in @first_corners {
+    first < @of_corner.size and @of_corner[first] == cluster and cluster != no_cluster
   }
 
-pub fn Groups.count(self) -> Size { @first_corners.size }
+pub fn Clusters.count(self) -> Size { @first_corners.size }
 
-pub fn Groups.first_triangle(self, group: Size) -> u32 { @first_corners[group] / 3 }
+pub fn Clusters.first_triangle(self, cluster: Size) -> u32 { @first_corners[cluster] / 3 }
 
-// There are fewer corners than this, so no group has it as its number.
-pub const no_group = u32.max_value()
+// There are fewer corners than this, so no cluster has it as its number.
+pub const no_cluster = u32.max_value()
 
-// Whether the corners that have a group are those that can link, and each group's are all joined.
-pub spec fn Groups.only_has_joined(self, surface: Surface, link: Link) -> Bool {
+// Whether the corners that have a cluster are those that can link, and each cluster's are all
+// joined.
+pub spec fn Clusters.only_has_joined(self, surface: Surface, link: Link) -> Bool {
   @of_corner.size == surface.mesh.indices.size
-    and every a in 0..@of_corner.size { (@of_corner[a] != no_group) == can_link(surface, link, a) }
+    and every a in 0..@of_corner.size {
+      (@of_corner[a] != no_cluster) == can_link(surface, link, a)
+    }
     and every a in 0..@of_corner.size {
       every b in 0..@of_corner.size {
-        if @of_corner[a] != no_group and @of_corner[a] == @of_corner[b] {
+        if @of_corner[a] != no_cluster and @of_corner[a] == @of_corner[b] {
           is_joined(surface, link, :any_edges, a, b)
         }
       }
     }
 }
 
-// Whether each group's corners are all joined, and no step over an uncrowded edge leaves its group.
-pub spec fn Groups.follows_rules(self, surface: Surface, link: Link) -> Bool {
+// Whether each cluster's corners are all joined, and no step over an uncrowded edge leaves its
+// cluster.
+pub spec fn Clusters.follows_rules(self, surface: Surface, link: Link) -> Bool {
   @only_has_joined(surface, link) and every a in 0..@of_corner.size {
     every b in 0..@of_corner.size {
       if is_step(surface, link, :uncrowded_edges, a, b) { @of_corner[a] == @of_corner[b] }
@@ -102,8 +109,8 @@ pub spec fn Joins.includes(self, earlier: Joins) -> Bool {
   }
 }
 
-// Numbers the groups. Only the corners that can link get one.
-pub fn Joins.groups(edit self, surface: Surface, link: Link) -> Groups {
+// Numbers the clusters. Only the corners that can link get one.
+pub fn Joins.clusters(edit self, surface: Surface, link: Link) -> Clusters {
   proved require @only_has_joined(surface, link) and @has_uncrowded_steps(surface, link)
 
   spec before = old self
@@ -112,7 +119,7 @@ pub fn Joins.groups(edit self, surface: Surface, link: Link) -> Groups {
   claim terminates
   claim result.follows_rules(surface, link)
 
-  var of_corner = List.filled(surface.corner_count(), no_group), first_corners = List<u32>()
+  var of_corner = List.filled(surface.corner_count(), no_cluster), first_corners = List<u32>()
   for corner in 0..surface.corner_count() {
     invariant every any_corner in 0..count { @root(any_corner) == before.root(any_corner) }
     invariant every other in 0..count {
@@ -120,7 +127,7 @@ pub fn Joins.groups(edit self, surface: Surface, link: Link) -> Groups {
         of_corner[other] < first_corners.size
           and first_corners[of_corner[other]] == before.root(other)
       } else {
-        of_corner[other] == no_group
+        of_corner[other] == no_cluster
       }
     }
 
@@ -145,29 +152,35 @@ pub fn Joins.groups(edit self, surface: Surface, link: Link) -> Groups {
     joins_through(surface, link, a, before.root(a), b)
   }
 
-  Groups { of_corner, first_corners }
+  Clusters { of_corner, first_corners }
 }
 
-pub proof fn joined_share_group(groups: Groups, surface: Surface, link: Link, a: Int, b: Int) {
-  require groups.follows_rules(surface, link), is_joined(surface, link, :uncrowded_edges, a, b)
-  require 0 <= a < groups.of_corner.size, 0 <= b < groups.of_corner.size
+pub proof fn joined_share_cluster(
+  clusters: Clusters,
+  surface: Surface,
+  link: Link,
+  a: Int,
+  b: Int,
+) {
+  require clusters.follows_rules(surface, link), is_joined(surface, link, :uncrowded_edges, a, b)
+  require 0 <= a < clusters.of_corner.size, 0 <= b < clusters.of_corner.size
 
-  claim groups.of_corner[a] == groups.of_corner[b]
+  claim clusters.of_corner[a] == clusters.of_corner[b]
 
   carries_along(
     surface,
     link,
     :uncrowded_edges,
-    corner => Int(groups.of_corner.get(corner) else no_group),
+    corner => Int(clusters.of_corner.get(corner) else no_cluster),
     a,
     b,
   )
 }
 
 // A patch is never partly mirrored.
-pub proof fn patch_has_one_mapping(patches: Groups, surface: Surface, corner: Int) {
+pub proof fn patch_has_one_mapping(patches: Clusters, surface: Surface, corner: Int) {
   require patches.only_has_joined(surface, :seamless)
-  require 0 <= corner < patches.of_corner.size, patches.of_corner[corner] != no_group
+  require 0 <= corner < patches.of_corner.size, patches.of_corner[corner] != no_cluster
 
   spec first = patches.first_corners[patches.of_corner[corner]]
   claim surface.faces[first / 3].mapping == surface.faces[corner / 3].mapping

@@ -225,7 +225,7 @@ export fn shade_u16_with_groups(
 
 // Writes a plan's copies, normals and tangents if there's room, and otherwise changes nothing.
 fn write_vertices(edit vertices: [u8], layout: Layout, surface: Surface, plan: Plan) fails Problem {
-  proved require layout.is_valid(), plan.smoothing.follows_rules(surface)
+  proved require layout.is_valid(), plan.sharing.follows_rules(surface)
   proved require if surface.mesh.has_texture() { layout.texture is not none }
 
   spec stride = Int(layout.stride)
@@ -242,7 +242,7 @@ fn write_vertices(edit vertices: [u8], layout: Layout, surface: Surface, plan: P
 
   proof averages_are_shared(
     surface,
-    plan.smoothing,
+    plan.sharing,
     read_frames(vertices, layout, plan.split.indices),
   )
 }

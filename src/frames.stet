@@ -6,7 +6,7 @@ import ./faces { Mapping, corner_angles }
 import ./clusters { no_cluster, patch_has_one_mapping }
 import ./plan { Plan }
 import ./rules { is_unseen }
-import ./smoothing { Smoothing }
+import ./sharing { Sharing }
 import ./surface { Surface }
 import ./writing { Frame }
 
@@ -17,13 +17,13 @@ const unseen_normal: Vec3<F64> = vec3(0, 0, 1)
 pub spec fn is_normal_of(
   normal: Vec3<F32>,
   surface: Surface,
-  smoothing: Smoothing,
+  sharing: Sharing,
   corner: Int,
 ) -> Bool {
-  require smoothing.follows_rules(surface), 0 <= corner < surface.mesh.indices.size
+  require sharing.follows_rules(surface), 0 <= corner < surface.mesh.indices.size
 
-  fan = smoothing.fans.of_corner[corner]
-  fan == no_cluster or identical(normal, average(surface, smoothing.fans, :smooth, fan).to_f32())
+  fan = sharing.fans.of_corner[corner]
+  fan == no_cluster or identical(normal, average(surface, sharing.fans, :smooth, fan).to_f32())
 }
 
 // Whether a tangent is the average of a corner's patch, if the corner is in one, and has the
@@ -31,16 +31,16 @@ pub spec fn is_normal_of(
 pub spec fn is_tangent_of(
   tangent: Vec4<F32>,
   surface: Surface,
-  smoothing: Smoothing,
+  sharing: Sharing,
   corner: Int,
 ) -> Bool {
-  require smoothing.follows_rules(surface), 0 <= corner < surface.mesh.indices.size
+  require sharing.follows_rules(surface), 0 <= corner < surface.mesh.indices.size
 
-  (fan, patch) = (smoothing.fans.of_corner[corner], smoothing.patches.of_corner[corner])
+  (fan, patch) = (sharing.fans.of_corner[corner], sharing.patches.of_corner[corner])
   if patch == no_cluster { return true }
 
-  normal = average(surface, smoothing.fans, :smooth, fan)
-  along = average(surface, smoothing.patches, :seamless, patch)
+  normal = average(surface, sharing.fans, :smooth, fan)
+  along = average(surface, sharing.patches, :seamless, patch)
   is_toward(tangent, along, normal, surface.faces[corner / 3].mapping)
 }
 
@@ -58,7 +58,7 @@ pub spec fn is_toward(
 
 // Returns each vertex's frame, or none if no triangle uses it.
 pub fn frames_of(plan: Plan, surface: Surface) -> List<Frame?> {
-  proved require plan.smoothing.follows_rules(surface)
+  proved require plan.sharing.follows_rules(surface)
 
   spec indices = plan.split.indices
   claim never panics except [normal_is_broken]
@@ -67,8 +67,8 @@ pub fn frames_of(plan: Plan, surface: Surface) -> List<Frame?> {
   claim every vertex, frame in result { (frame is not none) == indices.has(u32(vertex)) }
   claim every corner in 0..indices.size {
     result[indices[corner]] is some(frame)
-      and is_normal_of(frame.normal, surface, plan.smoothing, corner)
-      and is_tangent_of(frame.tangent, surface, plan.smoothing, corner)
+      and is_normal_of(frame.normal, surface, plan.sharing, corner)
+      and is_tangent_of(frame.tangent, surface, plan.sharing, corner)
   }
 
   claim every corner in 0..indices.size {
@@ -77,7 +77,7 @@ pub fn frames_of(plan: Plan, surface: Surface) -> List<Frame?> {
     }
   }
 
-  Smoothing { fans, patches } = plan.smoothing
+  Sharing { fans, patches } = plan.sharing
   angles = corner_angles(surface.mesh)
   normals = average_by_cluster(surface, fans, :smooth, angles)
   tangents = average_by_cluster(surface, patches, :seamless, angles)
@@ -91,8 +91,8 @@ pub fn frames_of(plan: Plan, surface: Surface) -> List<Frame?> {
     invariant every at, frame in frames { frame is none or indices.has(u32(at)) }
     invariant every other in 0..indices.size {
       if frames[indices[other]] is some(frame) {
-        is_normal_of(frame.normal, surface, plan.smoothing, other)
-          and is_tangent_of(frame.tangent, surface, plan.smoothing, other)
+        is_normal_of(frame.normal, surface, plan.sharing, other)
+          and is_tangent_of(frame.tangent, surface, plan.sharing, other)
       }
     }
 
@@ -113,7 +113,7 @@ pub fn frames_of(plan: Plan, surface: Surface) -> List<Frame?> {
 
     prove every other in 0..indices.size {
       if indices[other] == vertex and patches.of_corner[other] != no_cluster {
-        is_tangent_of(frame.tangent, surface, plan.smoothing, other)
+        is_tangent_of(frame.tangent, surface, plan.sharing, other)
       }
     } by {
       patch_has_one_mapping(patches, surface, other)

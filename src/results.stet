@@ -5,7 +5,7 @@ import ./clusters { joined_share_cluster, patch_has_one_mapping }
 import ./layout { Layout }
 import ./paths { ends_can_link, seamless_path_is_smooth }
 import ./rules { is_joined }
-import ./smoothing { Smoothing }
+import ./sharing { Sharing }
 import ./surface { Surface }
 import ./writing { Frame, frame_in }
 
@@ -21,15 +21,15 @@ pub spec fn read_frames(vertices: [u8], layout: Layout, indices: [u32]) -> [Fram
 pub spec fn has_averages(surface: Surface, frames: [Frame]) -> Bool {
   opaque
 
-  any smoothing: Smoothing { are_averages(surface, smoothing, frames) }
+  any sharing: Sharing { are_averages(surface, sharing, frames) }
 }
 
-pub spec fn are_averages(surface: Surface, smoothing: Smoothing, frames: [Frame]) -> Bool {
-  smoothing.follows_rules(surface)
+pub spec fn are_averages(surface: Surface, sharing: Sharing, frames: [Frame]) -> Bool {
+  sharing.follows_rules(surface)
     and frames.size == surface.mesh.indices.size
     and every corner, frame in frames {
-      is_normal_of(frame.normal, surface, smoothing, corner)
-        and is_tangent_of(frame.tangent, surface, smoothing, corner)
+      is_normal_of(frame.normal, surface, sharing, corner)
+        and is_tangent_of(frame.tangent, surface, sharing, corner)
     }
 }
 
@@ -65,8 +65,8 @@ pub spec fn has_own_handedness(surface: Surface, frames: [Frame]) -> Bool {
   }
 }
 
-pub proof fn averages_are_shared(surface: Surface, smoothing: Smoothing, frames: [Frame]) {
-  require are_averages(surface, smoothing, frames)
+pub proof fn averages_are_shared(surface: Surface, sharing: Sharing, frames: [Frame]) {
+  require are_averages(surface, sharing, frames)
 
   claim has_averages(surface, frames)
     and shares_frames(surface, frames)
@@ -75,30 +75,24 @@ pub proof fn averages_are_shared(surface: Surface, smoothing: Smoothing, frames:
   prove every a in 0..frames.size {
     every b in 0..frames.size { shares_frame(surface, frames, a, b) }
   } by {
-    pair_shares_frame(surface, smoothing, frames, a, b)
+    pair_shares_frame(surface, sharing, frames, a, b)
   }
 }
 
-proof fn pair_shares_frame(
-  surface: Surface,
-  smoothing: Smoothing,
-  frames: [Frame],
-  a: Int,
-  b: Int,
-) {
-  require are_averages(surface, smoothing, frames), 0 <= a < frames.size, 0 <= b < frames.size
+proof fn pair_shares_frame(surface: Surface, sharing: Sharing, frames: [Frame], a: Int, b: Int) {
+  require are_averages(surface, sharing, frames), 0 <= a < frames.size, 0 <= b < frames.size
 
   claim shares_frame(surface, frames, a, b)
 
   if a != b and is_joined(surface, :smooth, :uncrowded_edges, a, b) {
     ends_can_link(surface, :smooth, :uncrowded_edges, a, b)
-    joined_share_cluster(smoothing.fans, surface, :smooth, a, b)
+    joined_share_cluster(sharing.fans, surface, :smooth, a, b)
   }
 
   if a != b and is_joined(surface, :seamless, :uncrowded_edges, a, b) {
     seamless_path_is_smooth(surface, a, b)
-    joined_share_cluster(smoothing.patches, surface, :seamless, a, b)
-    patch_has_one_mapping(smoothing.patches, surface, a)
-    patch_has_one_mapping(smoothing.patches, surface, b)
+    joined_share_cluster(sharing.patches, surface, :seamless, a, b)
+    patch_has_one_mapping(sharing.patches, surface, a)
+    patch_has_one_mapping(sharing.patches, surface, b)
   }
 }

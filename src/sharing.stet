@@ -9,7 +9,7 @@ import ./side { Side }
 import ./smoothing_groups { membership }
 import ./surface { Surface }
 
-pub data Smoothing {
+pub data Sharing {
   // A fan is the corners around one point whose faces are joined by smooth edges. They share a
   // normal.
   fans: Clusters,
@@ -17,18 +17,18 @@ pub data Smoothing {
   patches: Clusters,
 }
 
-pub spec fn Smoothing.follows_rules(self, surface: Surface) -> Bool {
+pub spec fn Sharing.follows_rules(self, surface: Surface) -> Bool {
   @fans.follows_rules(surface, :smooth) and @patches.follows_rules(surface, :seamless)
 }
 
-pub fn Smoothing.of(surface: Surface) -> Smoothing {
+pub fn Sharing.of(surface: Surface) -> Sharing {
   claim never panics
   claim terminates
   claim result.follows_rules(surface)
 
   var fans = Joins.new(surface, :smooth), patches = Joins.new(surface, :seamless)
   join_edges(edit fans, edit patches, sides_by_edge(surface), surface)
-  Smoothing { fans: fans.clusters(surface, :smooth), patches: patches.clusters(surface, :seamless) }
+  Sharing { fans: fans.clusters(surface, :smooth), patches: patches.clusters(surface, :seamless) }
 }
 
 spec fn only_have_joined(fans: Joins, patches: Joins, surface: Surface) -> Bool {

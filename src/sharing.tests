@@ -1,7 +1,7 @@
 import ./clusters { no_cluster }
 import ./samples { Model, column, cube, square }
 
-fn fans(model: Model, degrees: F32) -> Clusters { Smoothing.of(model.surface(degrees)).fans }
+fn fans(model: Model, degrees: F32) -> Clusters { Sharing.of(model.surface(degrees)).fans }
 
 test "a flat edge is smooth at any angle" {
   expect fans(square(), each(F32(0), 30, 180)).of_corner == [0, 1, 2, 0, 2, 3]

@@ -60,6 +60,10 @@ pub spec fn Joins.only_has_joined(self, surface: Surface, link: Link) -> Bool {
   }
 }
 
+pub spec fn only_have_joined(fans: Joins, patches: Joins, surface: Surface) -> Bool {
+  fans.only_has_joined(surface, :smooth) and patches.only_has_joined(surface, :seamless)
+}
+
 pub spec fn Joins.has_uncrowded_steps(self, surface: Surface, link: Link) -> Bool {
   every a in 0..surface.mesh.indices.size {
     every b in 0..surface.mesh.indices.size {

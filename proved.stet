@@ -3,7 +3,7 @@
 import ./creases {
   Layout, Problem, SmoothingGroups, shade, shade_u16, shade_u16_with_groups, shade_with_groups,
 }
-import ./src/paths { carries_along }
+import ./src/path_lemmas { carries_along }
 import ./src/rules { Link, is_joined, is_linked }
 import ./src/surface { Surface }
 

@@ -4,7 +4,7 @@
 // normal, and a *patch* if it's their tangent.
 
 import graph { UnionFind }
-import ./paths { carries_along, joins_back, joins_itself, joins_through, link_joins }
+import ./path_lemmas { carries_along, joins_back, joins_itself, joins_through, link_joins }
 import ./rules { Link, can_link, is_joined, is_linked, is_step }
 import ./surface { Surface }
 

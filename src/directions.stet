@@ -1,8 +1,8 @@
 // Averages the directions of the faces in each cluster.
 
 import vectors { Vec3 }
-import ./faces { corner_angles, face_tangent }
 import ./clusters { Clusters, no_cluster }
+import ./faces { corner_angles, face_tangent }
 import ./rules { Link }
 import ./surface { Surface }
 

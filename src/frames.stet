@@ -1,9 +1,9 @@
 // Works out the normal and the tangent of each vertex.
 
 import vectors { Vec3, Vec4, vec3 }
+import ./clusters { no_cluster, patch_has_one_mapping }
 import ./directions { average, average_by_cluster, tangent_toward }
 import ./faces { Mapping, corner_angles }
-import ./clusters { no_cluster, patch_has_one_mapping }
 import ./plan { Plan }
 import ./rules { is_unseen }
 import ./sharing { Sharing }

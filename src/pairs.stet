@@ -1,9 +1,9 @@
 // Judges two sides of one edge.
 
-import ./faces { Mapping }
 import ./clusters { Joins }
+import ./faces { Mapping }
 import ./mesh { Mesh }
-import ./paths { seamless_is_smooth }
+import ./path_lemmas { seamless_is_smooth }
 import ./rules { Link, following, is_linked, leave_by_one_edge, may_be_smooth, position, uv }
 import ./side { Side, point_of }
 import ./smoothing_groups { flat_family, membership }

@@ -1,6 +1,6 @@
 // Works out all that a call will write, so that it can still be refused with nothing changed.
 
-import ./needs { splits_enough, splits_no_more }
+import ./copy_lemmas { splits_enough, splits_no_more }
 import ./rules { is_fewest, keeps_apart, leaves_unseen }
 import ./sharing { Sharing }
 import ./split { Split }

@@ -1,9 +1,9 @@
 // Says what the caller finds in the vertices afterward. Here `frames` has one for each corner.
 
-import ./frames { is_normal_of, is_tangent_of }
 import ./clusters { joined_share_cluster, patch_has_one_mapping }
+import ./frames { is_normal_of, is_tangent_of }
 import ./layout { Layout }
-import ./paths { ends_can_link, seamless_path_is_smooth }
+import ./path_lemmas { ends_can_link, seamless_path_is_smooth }
 import ./rules { is_joined }
 import ./sharing { Sharing }
 import ./surface { Surface }

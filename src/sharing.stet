@@ -3,9 +3,9 @@
 
 import ./clusters { Clusters, Joins, only_have_joined }
 import ./crowds { join_crowd }
+import ./edge_lemmas { finishes_all, finishes_edge, has_pair, has_steps_from }
 import ./edges { are_all_sides, edge_end, is_sorted_by_edge, sides_by_edge }
 import ./pairs { Texturing, are_on_one_edge, is_smooth, join_sides, judges_seams }
-import ./progress { finishes_all, finishes_edge, has_pair, has_steps_from }
 import ./side { Side }
 import ./surface { Surface }
 

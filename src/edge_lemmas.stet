@@ -1,10 +1,10 @@
 // Lemmas which show that going through the sorted sides, an edge at a time, misses no step over an
 // uncrowded edge.
 
-import ./edges { are_all_sides }
 import ./clusters { Joins }
+import ./edges { are_all_sides }
 import ./pairs { judges_edges, links }
-import ./paths { seamless_is_smooth }
+import ./path_lemmas { seamless_is_smooth }
 import ./rules { Link, can_link, following, is_linked, is_step, leave_by_one_edge, preceding }
 import ./side { Side }
 import ./surface { Surface }

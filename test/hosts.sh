@@ -1,5 +1,6 @@
 #!/bin/sh
-# Builds the library and its C++ callers, and runs them. It runs in the package's folder.
+# Builds the library and its C++ callers, and runs them. The viewer is left to viewer.sh. It runs in
+# the package's folder.
 set -eu
 
 stet build --lib c creases.stet -o dist/c
@@ -16,7 +17,3 @@ dist/large
 
 compile outlines
 dist/outlines
-
-# Each of the head's 12 vertices is in three flat faces, and each on the bevel's 2 rims is in two.
-compile viewer
-test "$(dist/viewer hosts/cpp/bolt.obj 30 dist/bolt.pgm)" = "66 vertices became 126"

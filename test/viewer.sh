@@ -4,7 +4,7 @@
 set -eu
 
 if test $# = 0; then
-  set -- unsorted drawing timing advice
+  set -- numbers byte_order_marks continued_faces smoothing_groups unsorted drawing timing advice
 fi
 
 work=$(mktemp -d)

@@ -19,6 +19,7 @@ expect_equal "$(outcome 30 <"$package/hosts/cpp/bolt.obj")" \
   "$(lines "66 vertices became 126" "exit 0" "1875337525 320015")" "the bolt"
 
 expect_equal "$(square "f 1 2 3" | outcome 30)" "$(drawn 4 4)" "a triangle is drawn"
+expect_equal "$(square "f 1 2 3 4" | outcome 30)" "$(drawn 4 4)" "a square is drawn"
 
 corner 0 1 >model.obj
 viewer model.obj 30 expected.pgm >/dev/null

@@ -49,7 +49,10 @@ outcome() {
 }
 
 # The outcome that the last run should have had, if $1 vertices became $2 and it saved a picture.
-drawn() { lines "$1 vertices became $2" "exit 0" && cksum <actual.pgm; }
+drawn() {
+  lines "$1 vertices became $2" "exit 0"
+  cksum <actual.pgm || echo "a picture"
+}
 
 # The outcome of a run that's refused with the error $1.
 refused() { lines "exit 1" "error: viewer: $1"; }
@@ -72,6 +75,22 @@ expect_square() {
   done
 }
 
+# Expects the square to be drawn if its face is broken by $1, at any one of its spaces, after its end,
+# or at all of those. printf expands the escapes in $1.
+expect_break_anywhere() {
+  breaker=$1
+  for face in 'f%b1%b2%b3%b4%b' 'f%b1/1%b2//2%b-2/3/3%b-1/%b'; do
+    for at in 1 2 3 4 5 '*'; do
+      set --
+      for space in 1 2 3 4 5; do
+        case $space in $at) set -- "$@" "$breaker" ;; *) set -- "$@" " " ;; esac
+      done
+
+      expect_square "$(printf "$face" "$@")"
+    done
+  done
+}
+
 # Expects the arguments after $2 to give just the report $2, and to leave the file $1 as it was. That
 # file is standard input too.
 expect_kept() {
@@ -81,4 +100,11 @@ expect_kept() {
   cp "$kept" backup
   test "$(report "$@" <"$kept")" = "$expected" && cmp -s backup "$kept" || fail "viewer $*"
   cp backup "$kept"
+}
+
+# Expects the model $1 to be refused for having no faces, and to leave an earlier picture as it was.
+expect_no_faces() {
+  echo "an earlier picture" >earlier.pgm
+  expect_kept earlier.pgm "$(refused "no faces")" "$1" 30 earlier.pgm
+  expect_kept earlier.pgm "$(refused "no faces")" "$1" 180 earlier.pgm --groups
 }

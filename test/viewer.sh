@@ -3,9 +3,7 @@
 # only some, name them, as in `test/viewer.sh drawing timing`. It runs in the package's folder.
 set -eu
 
-if test $# = 0; then
-  set -- numbers byte_order_marks continued_faces smoothing_groups unsorted drawing timing advice
-fi
+test $# -gt 0 || set -- $(ls test/viewer | sed '/^helpers\.sh$/d; s/\.sh$//')
 
 work=$(mktemp -d)
 trap 'rm -rf "$work"' EXIT

@@ -8,8 +8,12 @@ ln -s a.obj symbolic.pgm
 ln -s ../symbolic.pgm folder/chain
 ln a.obj hard.pgm
 
+expect_equal "$(report none.obj abc a.pgm)" "$(refused "can't open none.obj")" "a model that isn't there"
+expect_equal "$(report a.obj 30 none/a.pgm)" "$(refused "can't write none/a.pgm")" "a folder that isn't there"
+
 # A folder can be opened, but reading it fails.
 expect_equal "$(report . 30 a.pgm)" "$(refused "can't read .")" "a failed read is reported"
+test ! -e a.pgm && test ! -e none || fail "a file that can't be used leaves no picture"
 
 # The picture never replaces the model, by any two of its names, whatever else is wrong. Standard
 # input is the model too.

@@ -211,5 +211,5 @@ meshes in random layouts, with numbers, with masks and with no list.
   [test/hosts.sh](test/hosts.sh) runs those.
 - The advice on crease angles and on shading in parts, in [advice.tests](advice.tests).
 - The viewer, whose pictures, words, exit codes and times [test/viewer.sh](test/viewer.sh) checks. That
-  includes leaving the model's file alone. [outlines.cpp](hosts/cpp/outlines.cpp) checks how it
+  includes leaving the model's file alone. [outline_tests.cpp](hosts/cpp/outline_tests.cpp) checks how it
   cuts random faces.

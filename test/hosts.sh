@@ -15,5 +15,5 @@ dist/tests
 compile large
 dist/large
 
-compile outlines
-dist/outlines
+compile outline_tests
+dist/outline_tests

@@ -1,4 +1,5 @@
-// Cuts random faces into triangles, and judges those in whole numbers, where nothing is rounded.
+// Tests outline.hpp. It has random faces cut into triangles, and judges those in whole numbers, where
+// nothing is rounded. The judging must share no code with the cutting.
 #include <algorithm>
 #include <array>
 #include <chrono>
@@ -23,12 +24,12 @@ Whole operator-(Whole a, Whole b) { return {a[0] - b[0], a[1] - b[1], a[2] - b[2
 Whole cross(Whole a, Whole b) { return {a[1] * b[2] - a[2] * b[1], a[2] * b[0] - a[0] * b[2], a[0] * b[1] - a[1] * b[0]}; }
 int64_t dot(Whole a, Whole b) { return a[0] * b[0] + a[1] * b[1] + a[2] * b[2]; }
 
-// A face, as seen from the direction where its area is greatest.
-struct View {
+// A face with whole coordinates, as seen from the direction where its area is greatest.
+struct ExactFace {
   Corners corners;
   Whole toward = {};
 
-  explicit View(Corners given) : corners(std::move(given)) {
+  explicit ExactFace(Corners given) : corners(std::move(given)) {
     for (size_t k = 0; k < corners.size(); k++) toward = toward - cross(at(k + 1), at(k));
   }
 
@@ -76,12 +77,12 @@ Corners random_outline(int64_t height) {
   auto corner = [&] { return Whole{draw(0, width), draw(0, width), draw(0, height)}; };
   Corners corners;
   do corners = {corner(), corner(), corner()};
-  while (View(corners).crosses_or_touches_itself());
+  while (ExactFace(corners).crosses_or_touches_itself());
 
   for (int64_t tries = draw(1, 120); tries > 0; tries--) {
     Corners grown = corners;
     grown.insert(grown.begin() + draw(0, int64_t(corners.size())), corner());
-    if (!View(grown).crosses_or_touches_itself()) corners = grown;
+    if (!ExactFace(grown).crosses_or_touches_itself()) corners = grown;
   }
 
   return corners;
@@ -130,10 +131,10 @@ void judge(const std::string &kind, const Corners &corners, Model model, bool is
   Indices fan;
   for (uint32_t k = 2; k < corners.size(); k++) fan.insert(fan.end(), {0, k - 1, k});
 
-  View view(corners);
+  ExactFace face(corners);
   model.indices = cut(model);
-  expect(model.indices.size() == fan.size() && view.is_covered_by(model.indices), kind, "it keeps its outline");
-  if (view.is_covered_by(fan)) {
+  expect(model.indices.size() == fan.size() && face.is_covered_by(model.indices), kind, "it keeps its outline");
+  if (face.is_covered_by(fan)) {
     expect(model.indices == fan, kind, "it keeps a fan that's right");
   } else if (is_flat) {
     shade(model, 0);
@@ -172,7 +173,7 @@ void a_thin_face_keeps_its_outline() {
           for (int64_t &number : corner) number *= number == 1 ? 1 << std::max(0, 10 + exponent) : 1 << 10;
         }
 
-        expect(View(alike).is_covered_by(cut(model)), "a thin face", "it keeps its outline");
+        expect(ExactFace(alike).is_covered_by(cut(model)), "a thin face", "it keeps its outline");
         std::ranges::rotate(corners, corners.begin() + 1);
       }
     }
@@ -189,7 +190,7 @@ void a_large_face_keeps_its_outline() {
   auto start = std::chrono::steady_clock::now();
   Indices triangles = cut(placed_exactly(corners));
   expect(std::chrono::steady_clock::now() - start < std::chrono::seconds(10), "a large face", "it's cut in seconds");
-  expect(View(corners).is_covered_by(triangles), "a large face", "it keeps its outline");
+  expect(ExactFace(corners).is_covered_by(triangles), "a large face", "it keeps its outline");
 }
 
 void a_tangle_is_still_cut() {

@@ -1,4 +1,5 @@
-// Cuts a polygon in a plane into triangles, in a time of about n log n for n corners.
+// Cuts a polygon in a plane into triangles, in a time of about n log n for n corners. `Sweep::cut`
+// finds some triangles that cover it, and `fatten` then makes them less thin.
 #pragma once
 
 #include <algorithm>
@@ -192,43 +193,82 @@ class Sweep {
   std::vector<size_t> triangles;
 };
 
-// Makes triangles less thin, by swapping the diagonal of any pair whose angles across from it add up to
-// more than 180 degrees. They cover what they did before. Side k starts at triangles[k].
-inline void fatten(const std::vector<Point> &points, std::vector<size_t> &triangles) {
-  constexpr size_t none = SIZE_MAX;
-  auto next = [](size_t side) { return side % 3 == 2 ? side - 2 : side + 1; };
-  auto cotangent = [](Point tip, Point a, Point b) { return dot(a - tip, b - tip) / twice_area(tip, a, b); };
-
-  std::vector<size_t> twins(triangles.size(), none);
-  auto pair_up = [&](size_t side, size_t twin) {
-    twins[side] = twin;
-    if (twin != none) twins[twin] = side;
-  };
-
-  std::map<std::pair<size_t, size_t>, size_t> unpaired;
-  for (size_t side = 0; side < triangles.size(); side++) {
-    size_t from = triangles[side], to = triangles[next(side)];
-    if (auto twin = unpaired.extract({to, from})) pair_up(side, twin.mapped());
-    else unpaired[{from, to}] = side;
+// Keeps track of which triangles are neighbors, as their diagonals are swapped. Here side k runs from
+// the corner triangles[k] to the next one of its triangle. A diagonal is two sides, which are *twins*.
+class Diagonals {
+ public:
+  Diagonals(const std::vector<Point> &points, std::vector<size_t> &triangles)
+      : points(points), triangles(triangles), twins(triangles.size(), none) {
+    std::map<std::pair<size_t, size_t>, size_t> unpaired;
+    for (size_t side = 0; side < triangles.size(); side++) {
+      size_t from = triangles[side], to = triangles[next(side)];
+      if (auto twin = unpaired.extract({to, from})) pair_up(side, twin.mapped());
+      else unpaired[{from, to}] = side;
+    }
   }
 
-  // Going on to the end could take n * n swaps, so there's a budget, and the flattest triangles go first.
-  size_t budget = 64 * points.size();
-  for (double limit : {-1e3, -1e-9}) {
+  // Whether a side is a diagonal that can be swapped, and the cotangents of the two angles across from it
+  // add up to less than the limit. Its triangles are abc and bad, and would become dbc and cad.
+  bool should_swap(size_t ab, double limit) const {
+    size_t ba = twins[ab];
+    if (ba == none) return false;
+
+    Point a = start(ab), b = start(next(ab)), c = start(next(next(ab))), d = start(next(next(ba)));
+    if (cotangent(c, a, b) + cotangent(d, b, a) >= limit) return false;
+    return twice_area(d, b, c) > 0 && twice_area(c, a, d) > 0;
+  }
+
+  // Swaps a diagonal, and returns the four sides around its triangles, which may now need swapping.
+  std::array<size_t, 4> swap(size_t ab) {
+    size_t ba = twins[ab], bc = next(ab), ca = next(bc), ad = next(ba), db = next(ad);
+    triangles[ab] = triangles[db], triangles[ba] = triangles[ca];
+    pair_up(ab, twins[db]), pair_up(ba, twins[ca]), pair_up(ca, db);
+    return {ab, bc, ba, ad};
+  }
+
+ private:
+  static constexpr size_t none = SIZE_MAX;  // The twin of a side that's on the outline.
+
+  static size_t next(size_t side) { return side % 3 == 2 ? side - 2 : side + 1; }
+  static double cotangent(Point tip, Point a, Point b) { return dot(a - tip, b - tip) / twice_area(tip, a, b); }
+  Point start(size_t side) const { return points[triangles[side]]; }
+
+  void pair_up(size_t side, size_t twin) {
+    twins[side] = twin;
+    if (twin != none) twins[twin] = side;
+  }
+
+  const std::vector<Point> &points;
+  std::vector<size_t> &triangles;
+  std::vector<size_t> twins;
+};
+
+// These are limits on the sum of the cotangents of the two angles across from a diagonal, which is below 0
+// just if those angles add up to more than 180 degrees.
+constexpr double nearly_in_line = -1e3;  // One of the angles is then over 179.94 degrees.
+constexpr double worth_swapping = -1e-9;  // It's short of 0, so that rounding doesn't swap a tie back and forth.
+
+// Going on to the end could take n * n swaps for n corners, so there's a budget. 64 is a trade of time
+// against thin triangles, and any number would keep the outline. Most faces need under 2 for each corner.
+// A curved band can need n / 100 for each, so this is enough for one with several thousand corners.
+constexpr size_t swaps_per_corner = 64;
+
+// Makes triangles less thin, by swapping the diagonal of any pair whose angles across from it add up to
+// more than 180 degrees. They cover what they did before.
+inline void fatten(const std::vector<Point> &points, std::vector<size_t> &triangles) {
+  Diagonals diagonals(points, triangles);
+  size_t budget = swaps_per_corner * points.size();
+
+  // The flattest triangles go first, in case the budget runs out.
+  for (double limit : {nearly_in_line, worth_swapping}) {
     std::vector<size_t> pending(triangles.size());
     std::iota(pending.begin(), pending.end(), 0);
     while (!pending.empty() && budget > 0) {
-      size_t ab = pending.back(), ba = twins[ab];
+      size_t side = pending.back();
       pending.pop_back();
-      if (ba == none) continue;
+      if (!diagonals.should_swap(side, limit)) continue;
 
-      size_t bc = next(ab), ca = next(bc), ad = next(ba), db = next(ad);
-      Point a = points[triangles[ab]], b = points[triangles[bc]], c = points[triangles[ca]], d = points[triangles[db]];
-      if (cotangent(c, a, b) + cotangent(d, b, a) >= limit || twice_area(d, b, c) <= 0 || twice_area(c, a, d) <= 0) continue;
-
-      triangles[ab] = triangles[db], triangles[ba] = triangles[ca];
-      pair_up(ab, twins[db]), pair_up(ba, twins[ca]), pair_up(ca, db);
-      pending.insert(pending.end(), {ab, bc, ba, ad});
+      for (size_t around : diagonals.swap(side)) pending.push_back(around);
       budget--;
     }
   }

@@ -17,7 +17,7 @@
 namespace obj {
 
 // Skips any byte order marks at the line's start. Returns false if there's no next line.
-inline bool read_line(std::istream &file, std::string &line) {
+static bool read_line(std::istream &file, std::string &line) {
   if (!std::getline(file, line)) return false;
 
   constexpr std::string_view mark = "\xEF\xBB\xBF";
@@ -27,10 +27,10 @@ inline bool read_line(std::istream &file, std::string &line) {
   return true;
 }
 
-inline std::string without_comment(const std::string &line) { return line.substr(0, line.find('#')); }
+static std::string without_comment(const std::string &line) { return line.substr(0, line.find('#')); }
 
 // If the text ends in a backslash, apart from white space, makes that a space and returns true.
-inline bool blank_last_backslash(std::string &text) {
+static bool blank_last_backslash(std::string &text) {
   size_t last = text.find_last_not_of(" \t\v\f\r");
   if (last == text.npos || text[last] != '\\') return false;
   text[last] = ' ';
@@ -38,7 +38,7 @@ inline bool blank_last_backslash(std::string &text) {
 }
 
 // Returns a line without its comment. If it's a face that goes on, reads the rest and adds that.
-inline std::string read_statement(std::istream &file, const std::string &line) {
+static std::string read_statement(std::istream &file, const std::string &line) {
   std::string face = without_comment(line), word;
   bool goes_on = blank_last_backslash(face) && std::istringstream(face) >> word && word == "f";
   if (!goes_on) return without_comment(line);
@@ -52,12 +52,12 @@ inline std::string read_statement(std::istream &file, const std::string &line) {
 }
 
 // Returns whether all of the next word is a number. Unlike stof, a stream can read the tiniest floats.
-inline bool read_coordinate(std::istream &words, float &number) {
+static bool read_coordinate(std::istream &words, float &number) {
   return words >> number && (words.eof() || std::isspace(words.peek()));
 }
 
 // Returns nothing unless the rest of a v line begins with three coordinates.
-inline std::optional<Vertex> read_vertex(std::istream &words) {
+static std::optional<Vertex> read_vertex(std::istream &words) {
   Vertex vertex{};
   for (float &coordinate : vertex.position) {
     if (!read_coordinate(words, coordinate)) return std::nullopt;
@@ -68,7 +68,7 @@ inline std::optional<Vertex> read_vertex(std::istream &words) {
 
 // Returns nothing unless the rest of an f line is three or more corners. `vertex_count` is how many
 // vertices came before it.
-inline std::optional<std::vector<uint32_t>> read_corners(std::istream &words, size_t vertex_count) {
+static std::optional<std::vector<uint32_t>> read_corners(std::istream &words, size_t vertex_count) {
   std::vector<uint32_t> corners;
   for (std::string word; words >> word;) {
     // It counts from 1, or back from the end if it's negative.
@@ -82,7 +82,7 @@ inline std::optional<std::vector<uint32_t>> read_corners(std::istream &words, si
 }
 
 // Returns nothing unless the rest of an s line is exactly one value.
-inline std::optional<uint32_t> read_smoothing_group(std::istream &words) {
+static std::optional<uint32_t> read_smoothing_group(std::istream &words) {
   std::string word, extra;
   if (!(words >> word) || words >> extra) return std::nullopt;
   if (word == "off") return 0;
@@ -116,7 +116,7 @@ struct Contents {
 };
 
 // Throws at the first bad line. Unless it's asked to use s lines, it skips even bad ones.
-inline Contents read(const char *path, bool uses_groups) {
+static Contents read(const char *path, bool uses_groups) {
   std::ifstream file(path);
   if (!file) throw std::runtime_error(std::string("can't open ") + path);
 
@@ -152,7 +152,7 @@ struct Triangles {
 };
 
 // This needs the whole file, since a face may come before its vertices.
-inline Triangles cut_faces(Contents contents) {
+static Triangles cut_faces(Contents contents) {
   Triangles triangles = {{std::move(contents.vertices), {}}, {}};
   Model &model = triangles.model;
   for (const Face &face : contents.faces) {

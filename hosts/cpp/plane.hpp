@@ -209,7 +209,7 @@ class Diagonals {
 
   // Whether a side is a diagonal that can be swapped, and the cotangents of the two angles across from it
   // add up to less than the limit. Its triangles are abc and bad, and would become dbc and cad.
-  bool should_swap(size_t ab, double limit) const {
+  [[gnu::always_inline]] bool should_swap(size_t ab, double limit) const {
     size_t ba = twins[ab];
     if (ba == none) return false;
 
